@@ -1,0 +1,88 @@
+// Where a radio's beacon and slot belong, given the turns of its rivals. A rival is any radio
+// within two hops, since the two would collide at one of themselves or at a neighbor that they
+// share.
+import ./slots { Length, Phase, Reach, Slot, are_apart, cycle, distance, is_inside, phase_of }
+
+pub type RadioId = Size
+
+// When a radio's next beacon starts, and the slot that it claims around that beacon.
+pub data Turn { radio: RadioId, beacon: Phase, slot: Slot }
+
+pub fn Turn.shifted(self, ticks: Phase) -> Turn {
+  Turn { radio: @radio, beacon: phase_of(@beacon + ticks), slot: @slot.shifted(ticks) }
+}
+
+// The time back to the beacon just before a radio's own, and on to the one just after it.
+pub data Gaps { before: Length, after: Length }
+
+// If two beacons tie, the lower id counts as first, so that both radios agree on their order.
+fn time_until(rival: Turn, radio: RadioId, beacon: Phase) -> Length {
+  if rival.beacon == beacon and rival.radio < radio {
+    cycle
+  } else {
+    distance(beacon, rival.beacon)
+  }
+}
+
+// This is none if there are no rivals.
+pub fn gaps_around(radio: RadioId, beacon: Phase, rivals: [Turn]) -> Gaps? {
+  claim (result is none) == rivals.is_empty()
+
+  // Each gap ends at a rival's beacon, and no rival's beacon is inside either of them.
+  claim if result is some(gaps) {
+    (any rival in rivals { rival.beacon == phase_of(beacon + gaps.after) })
+      and (any rival in rivals { rival.beacon == phase_of(beacon - gaps.before) })
+  }
+
+  claim if result is some(gaps) {
+    every rival in rivals {
+      rival.beacon == beacon or gaps.after <= distance(beacon, rival.beacon) <= cycle - gaps.before
+    }
+  }
+
+  var nearest = time_until(try rivals.first(), radio, beacon), farthest = nearest
+  for rival in rivals {
+    wait = time_until(rival, radio, beacon)
+    nearest = min(nearest, wait)
+    farthest = max(farthest, wait)
+  }
+
+  Gaps { before: cycle - farthest, after: nearest }
+}
+
+// How much later the beacon should be. It goes only halfway to the midpoint, since its rivals are
+// moving too and the news of them is a cycle or two old.
+pub fn Gaps.nudge(self) -> Int {
+  // The beacon moves toward the midpoint, unless it's within two ticks of it, and never past it.
+  claim if @after - @before >= 4 { 0 < 2 * result < @after - @before }
+  claim if @before - @after >= 4 { 0 < -2 * result < @before - @after }
+  claim if (@after - @before).abs() < 4 { result == 0 }
+
+  (@after - @before) / 4
+}
+
+// Of the free time between the end of one beacon and the start of the next, the later one gets
+// half.
+fn lead_in(gap: Length, beacon_length: Length) -> Length { max(gap - beacon_length, 0) / 2 }
+
+// The slot that reaches halfway to the beacons on each side.
+pub fn Gaps.fair_slot(self, beacon: Phase, beacon_length: Length) -> Slot {
+  Slot.around(beacon, Reach {
+    before: lead_in(@before, beacon_length),
+    after: @after - lead_in(@after, beacon_length),
+  })
+}
+
+pub spec fn is_clear_of(slot: Slot, rivals: [Turn]) -> Bool {
+  every rival in rivals { are_apart(slot, rival.slot) }
+}
+
+// What's left of `wanted` around the beacon, once every rival's slot is taken out.
+pub fn give_way(wanted: Slot, beacon: Phase, rivals: [Turn]) -> Slot {
+  claim is_inside(result, wanted) and is_clear_of(result, rivals)
+  claim if is_clear_of(wanted, rivals) { result == wanted }
+
+  var slot = wanted
+  for rival in rivals { slot = slot.without(rival.slot, beacon) }
+  slot
+}
