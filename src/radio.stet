@@ -1,0 +1,154 @@
+// The rules that each radio follows. A radio knows only its own clock and the beacons that it
+// hears, so every time and phase here is on that clock, except inside a Beacon.
+import random
+import ./slots { Phase, Slot, are_apart, cycle, no_slot, phase_of }
+import ./turns { RadioId, Turn, gaps_around, give_way, is_clear_of }
+
+// A beacon has to be short enough to move around in.
+pub type BeaconLength = Int where 1 <= it <= cycle / 20
+
+// One missed beacon can leave two and a half cycles of silence, so two cycles wouldn't be enough.
+pub type Patience = Int where 3 <= it <= 1000
+
+// Every radio in a network has the same one.
+pub data Config {
+  beacon_length: BeaconLength,
+  patience: Patience,  // the cycles of silence after which a neighbor is forgotten
+}
+
+// Its phases count from the moment that the beacon began, which is all that two clocks share.
+pub data Beacon {
+  turn: Turn,
+  overheard: List<Turn>,  // the turns of the sender's neighbors
+}
+
+// What a radio does from now until the given time, when it has to be asked again.
+pub type Action = listen(until: Int) | send_beacon(until: Int, Beacon)
+
+// What a neighbor's latest beacon said.
+data Neighbor {
+  heard_at: Int,
+  turn: Turn,
+  overheard: List<Turn>,  // without our own turn
+}
+
+spec fn respects(slot: Slot, neighbor: Neighbor) -> Bool {
+  are_apart(slot, neighbor.turn.slot) and is_clear_of(slot, neighbor.overheard)
+}
+
+pub type Radio {
+  id: RadioId,
+  config: Config,
+  rng: random.Rng,
+  is_surveying: Bool,  // It has only listened so far, and will choose its place at `next_beacon`.
+  pub readonly next_beacon: Int,
+  pub readonly slot: Slot = no_slot,
+  neighbors: Map<RadioId, Neighbor> = Map(),
+}
+  // The slot never overlaps one that the radio knows of, whether it's one hop away or two.
+  claim every _, neighbor in @neighbors { respects(@slot, neighbor) }
+
+// A radio that listens for two cycles before it speaks, which is long enough to hear everyone.
+pub fn Radio.new(id: RadioId, config: Config, take rng: random.Rng, now: Int) -> Radio {
+  Radio { id, config, rng, is_surveying: true, next_beacon: now + 2 * cycle }
+}
+
+// A radio that sends a beacon the moment that it wakes.
+pub fn Radio.eager(id: RadioId, config: Config, take rng: random.Rng, now: Int) -> Radio {
+  Radio { id, config, rng, is_surveying: false, next_beacon: now }
+}
+
+// Takes in a beacon that began at `began_at`, and at once gives up any time that it says is taken.
+pub fn Radio.hear(edit self, beacon: Beacon, began_at: Int) {
+  spec sender = beacon.turn.radio
+  claim @neighbors.get(sender) is some(heard)
+    and heard.heard_at == began_at
+    and heard.turn == beacon.turn.shifted(phase_of(began_at))
+    and every turn in beacon.overheard {
+      turn.radio == @id or heard.overheard.has(turn.shifted(phase_of(began_at)))
+    }
+
+  claim every other: RadioId {
+    other == sender or @neighbors.get(other) == (old @neighbors).get(other)
+  }
+
+  claim @next_beacon == old @next_beacon
+
+  origin = phase_of(began_at)
+  turn = beacon.turn.shifted(origin)
+  overheard =
+    beacon.overheard.filter(other => other.radio != @id).map(other => other.shifted(origin))
+  keep = phase_of(@next_beacon)
+  @slot = give_way(@slot.without(turn.slot, keep), keep, overheard)
+  @neighbors[turn.radio] = Neighbor { heard_at: began_at, turn, overheard }
+}
+
+// Call this when the radio wakes, and then whenever its last action ends.
+pub fn Radio.act(edit self, now: Int) -> Action {
+  // A neighbor that was heard in the last three cycles keeps its time, as do those it told us of.
+  claim every id, known in old @neighbors {
+    if now - known.heard_at <= 3 * cycle { respects(@slot, known) and @neighbors.get(id) == known }
+  }
+
+  // Beacons are at most a cycle and a quarter apart, so three cycles span more than one miss.
+  claim if result is :send_beacon(_, _) { 3 * cycle / 4 <= @next_beacon - now <= 5 * cycle / 4 }
+  claim if now >= old @next_beacon and not old @is_surveying { result is :send_beacon(_, _) }
+
+  // A beacon announces the radio's own slot, and passes on every neighbor's.
+  claim if result is :send_beacon(_, beacon) {
+    beacon.turn.slot == @slot.shifted(phase_of(-now))
+      and every _, known in @neighbors { beacon.overheard.has(known.turn.shifted(phase_of(-now))) }
+  }
+
+  if now < @next_beacon { return :listen(@next_beacon) }
+  if @is_surveying {
+    @choose_first_beacon(now)
+    return :listen(@next_beacon)
+  }
+
+  @neighbors.retain((_, neighbor) => now - neighbor.heard_at <= @config.patience * cycle)
+  @plan_next_turn(now)
+  :send_beacon(now + @config.beacon_length, @beacon(now))
+}
+
+// One rival may be here several times, from reports of different ages. They all count, since any of
+// them could be the true one.
+fn Radio.rivals(self) -> List<Turn> {
+  claim every _, neighbor in @neighbors {
+    result.has(neighbor.turn) and every turn in neighbor.overheard { result.has(turn) }
+  }
+
+  var rivals = List<Turn>()
+  for _, neighbor in @neighbors {
+    rivals.push(neighbor.turn)
+    rivals.extend(neighbor.overheard)
+  }
+
+  rivals
+}
+
+// One nudge from a random phase lands in the middle half of a gap, and most likely of a wide one.
+fn Radio.choose_first_beacon(edit self, now: Int) {
+  guess = @rng.below(cycle)
+  nudge = gaps_around(@id, guess, @rivals())?.nudge() else 0
+  @next_beacon = now + 1 + phase_of(guess + nudge - now - 1)
+  @is_surveying = false
+}
+
+fn Radio.plan_next_turn(edit self, now: Int) {
+  rivals = @rivals()
+  @next_beacon = now + cycle + (gaps_around(@id, phase_of(now), rivals)?.nudge() else 0)
+  beacon = phase_of(@next_beacon)
+
+  // A radio that's alone has nobody to send to, so it claims nothing.
+  fair = gaps_around(@id, beacon, rivals)?.fair_slot(beacon, @config.beacon_length) else no_slot
+  @slot = give_way(fair, beacon, rivals)
+}
+
+fn Radio.beacon(self, now: Int) -> Beacon {
+  origin = phase_of(-now)
+  Beacon {
+    turn: Turn { radio: @id, beacon: phase_of(@next_beacon), slot: @slot }.shifted(origin),
+    overheard: @neighbors.map((_, neighbor) => neighbor.turn.shifted(origin)),
+  }
+}
