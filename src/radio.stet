@@ -1,7 +1,9 @@
 // The rules that each radio follows. A radio knows only its own clock and the beacons that it
 // hears, so every time and phase here is on that clock, except inside a Beacon.
 import random
-import ./slots { Phase, Slot, are_apart, cycle, no_slot, phase_of }
+import ./slots {
+  Length, Phase, Slot, are_apart, covers, cycle, distance, is_inside, no_slot, phase_of,
+}
 import ./turns { RadioId, Turn, gaps_around, give_way, is_clear_of }
 
 // A beacon has to be short enough to move around in.
@@ -13,6 +15,7 @@ pub type Patience = Int where 3 <= it <= 1000
 // Every radio in a network has the same one.
 pub data Config {
   beacon_length: BeaconLength,
+  guard: Length,       // the silence at each end of a slot, which absorbs clock drift
   patience: Patience,  // the cycles of silence after which a neighbor is forgotten
 }
 
@@ -23,13 +26,15 @@ pub data Beacon {
 }
 
 // What a radio does from now until the given time, when it has to be asked again.
-pub type Action = listen(until: Int) | send_beacon(until: Int, Beacon)
+pub type Action = listen(until: Int) | send_data(until: Int) | send_beacon(until: Int, Beacon)
 
 // What a neighbor's latest beacon said.
 data Neighbor {
   heard_at: Int,
   turn: Turn,
   overheard: List<Turn>,  // without our own turn
+  // The part of our slot that it reported back, or none if it hasn't heard of us.
+  granted: Slot?,
 }
 
 spec fn respects(slot: Slot, neighbor: Neighbor) -> Bool {
@@ -68,6 +73,13 @@ pub fn Radio.hear(edit self, beacon: Beacon, began_at: Int) {
       turn.radio == @id or heard.overheard.has(turn.shifted(phase_of(began_at)))
     }
 
+  // Only a report of this radio's own turn grants it anything.
+  claim if @neighbors.get(sender) is some(heard) and heard.granted is some(granted) {
+    any turn in beacon.overheard {
+      turn.radio == @id and granted == turn.slot.shifted(phase_of(began_at))
+    }
+  }
+
   claim every other: RadioId {
     other == sender or @neighbors.get(other) == (old @neighbors).get(other)
   }
@@ -80,14 +92,19 @@ pub fn Radio.hear(edit self, beacon: Beacon, began_at: Int) {
     beacon.overheard.filter(other => other.radio != @id).map(other => other.shifted(origin))
   keep = phase_of(@next_beacon)
   @slot = give_way(@slot.without(turn.slot, keep), keep, overheard)
-  @neighbors[turn.radio] = Neighbor { heard_at: began_at, turn, overheard }
+  granted = beacon.overheard.first_where(other => other.radio == @id)?.slot.shifted(origin)
+  @neighbors[turn.radio] = Neighbor { heard_at: began_at, turn, overheard, granted }
 }
 
 // Call this when the radio wakes, and then whenever its last action ends.
 pub fn Radio.act(edit self, now: Int) -> Action {
   // A neighbor that was heard in the last three cycles keeps its time, as do those it told us of.
   claim every id, known in old @neighbors {
-    if now - known.heard_at <= 3 * cycle { respects(@slot, known) and @neighbors.get(id) == known }
+    if now - known.heard_at <= 3 * cycle {
+      respects(@slot, known)
+        and @neighbors.get(id) is some(kept)
+        and kept == Neighbor { ..known, granted: kept.granted }
+    }
   }
 
   // Beacons are at most a cycle and a quarter apart, so three cycles span more than one miss.
@@ -100,7 +117,20 @@ pub fn Radio.act(edit self, now: Int) -> Action {
       and every _, known in @neighbors { beacon.overheard.has(known.turn.shifted(phase_of(-now))) }
   }
 
-  if now < @next_beacon { return :listen(@next_beacon) }
+  // Data goes only in the radio's own slot, a guard away from its ends, and only in time that every
+  // neighbor has reported back.
+  claim if result is :send_data(until) {
+    now < until <= @next_beacon and every time in now..until {
+      covers(@slot, time)
+        and covers(@slot, time - @config.guard)
+        and covers(@slot, time + @config.guard)
+        and every _, known in @neighbors {
+          known.granted is some(granted) and covers(granted, time)
+        }
+    }
+  }
+
+  if now < @next_beacon { return @act_between_beacons(now) }
   if @is_surveying {
     @choose_first_beacon(now)
     return :listen(@next_beacon)
@@ -109,6 +139,29 @@ pub fn Radio.act(edit self, now: Int) -> Action {
   @neighbors.retain((_, neighbor) => now - neighbor.heard_at <= @config.patience * cycle)
   @plan_next_turn(now)
   :send_beacon(now + @config.beacon_length, @beacon(now))
+}
+
+// The part of the slot that every neighbor has reported back. Two hidden rivals may claim the same
+// free time at once, but their shared neighbor reports both claims in one beacon, so whichever of
+// them hears its own claim second hears the other's with it, and gives way.
+fn Radio.confirmed_slot(self) -> Slot {
+  claim is_inside(result, @slot)
+  claim every _, neighbor in @neighbors { is_inside(result, neighbor.granted else no_slot) }
+
+  var slot = @slot
+  for _, neighbor in @neighbors {
+    slot = slot.within(neighbor.granted else no_slot, phase_of(@next_beacon))
+  }
+
+  slot
+}
+
+fn Radio.act_between_beacons(self, now: Int) -> Action {
+  usable = @confirmed_slot().trimmed(@config.guard)
+  if usable.length == 0 { return :listen(@next_beacon) }
+  time_left = usable.reach(phase_of(now)).after
+  if time_left > 0 { return :send_data(min(now + time_left, @next_beacon)) }
+  :listen(min(now + distance(phase_of(now), usable.start), @next_beacon))
 }
 
 // One rival may be here several times, from reports of different ages. They all count, since any of
@@ -137,12 +190,24 @@ fn Radio.choose_first_beacon(edit self, now: Int) {
 
 fn Radio.plan_next_turn(edit self, now: Int) {
   rivals = @rivals()
-  @next_beacon = now + cycle + (gaps_around(@id, phase_of(now), rivals)?.nudge() else 0)
+  @next_beacon = now + cycle + @choose_move(phase_of(now), rivals)
   beacon = phase_of(@next_beacon)
 
   // A radio that's alone has nobody to send to, so it claims nothing.
   fair = gaps_around(@id, beacon, rivals)?.fair_slot(beacon, @config.beacon_length) else no_slot
   @slot = give_way(fair, beacon, rivals)
+
+  // Time that's given up now may go to a rival, so having it back takes a new report.
+  for _, edit neighbor in @neighbors { neighbor.granted = neighbor.granted?.within(@slot, beacon) }
+}
+
+// The beacon stays inside the confirmed slot, so moving it can't cause a collision.
+fn Radio.choose_move(self, beacon: Phase, rivals: [Turn]) -> Int {
+  room = @confirmed_slot().reach(beacon)
+  earliest = -max(room.before - @config.guard, 0)
+  latest = max(room.after - @config.guard - @config.beacon_length, 0)
+  nudge = gaps_around(@id, beacon, rivals)?.nudge() else 0
+  nudge.clamp(earliest, latest)
 }
 
 fn Radio.beacon(self, now: Int) -> Beacon {

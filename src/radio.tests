@@ -1,4 +1,4 @@
-const config = Config { beacon_length: 2000, patience: 3 }
+const config = Config { beacon_length: 2000, guard: 500, patience: 3 }
 
 // Radio 0, whose first beacon is due at time 0.
 fn eager_radio() -> Radio { Radio.eager(0, config, random.new(1), 0) }
@@ -20,22 +20,60 @@ fn Radio.send_next_beacon(edit self) -> Beacon {
   beacon
 }
 
-test "a radio moves its beacon toward the midpoint, and claims halfway to each side" {
+// Radio 0 at time 500,000, just after radio 1 has reported its first slot back.
+fn confirmed_radio(also_reported: [Turn] = []) -> Radio {
   var radio = eager_radio()
-  radio.hear_at(-700_000, turn_at(1, 500_000))
-  radio.hear_at(-300_000, turn_at(2, 700_000))
-  beacon = radio.send_next_beacon()
-  expect radio.next_beacon == 1_050_000
-  expect beacon.turn.slot == Slot { start: 876_000, length: 400_000 }
-  expect beacon.overheard == [turn_at(1, 500_000), turn_at(2, 700_000)]
+  radio.hear_at(-500_000, turn_at(1, 500_000))
+  own = radio.send_next_beacon().turn
+  radio.hear_at(500_000, turn_at(1, 500_000), [own] + also_reported)
+  radio
 }
 
-test "a hidden rival counts as much as a neighbor, but isn't passed on a third hop" {
+test "a radio claims halfway to each side, and stays put until that's reported back" {
   var radio = eager_radio()
-  radio.hear_at(-500_000, turn_at(1, 500_000), [turn_at(2, 700_000)])
+  radio.hear_at(-500_000, turn_at(1, 500_000))
+  radio.hear_at(-300_000, turn_at(2, 700_000))
   beacon = radio.send_next_beacon()
-  expect radio.next_beacon == 1_050_000
+  expect beacon.turn == Turn { radio: 0, beacon: 0, slot: Slot { start: 851_000, length: 400_000 } }
+  expect beacon.overheard == [turn_at(1, 500_000), turn_at(2, 700_000)]
+  expect radio.act(2000) == :listen(cycle)
+}
+
+test "a hidden rival moves the midpoint, but isn't passed on a third hop" {
+  var radio = confirmed_radio([turn_at(2, 700_000)])
+  beacon = radio.send_next_beacon()
+  expect radio.next_beacon == 2_050_000
   expect beacon.overheard == [turn_at(1, 500_000)]
+}
+
+test "data fills a confirmed slot on both sides of the beacon, apart from the guards" {
+  var radio = confirmed_radio()
+  expect radio.act(502_000) == :listen(751_500)
+  expect radio.act(751_500) == :send_data(1_000_000)
+  expect radio.act(1_000_000) is :send_beacon(1_002_000, _)
+  expect radio.act(1_002_000) == :send_data(1_250_500)
+  expect radio.act(1_250_500) == :listen(1_751_500)
+}
+
+test "one neighbor that hasn't reported the slot back stops all data" {
+  var radio = confirmed_radio()
+  radio.hear_at(600_000, turn_at(2, 600_000))
+  expect radio.act(900_000) == :listen(cycle)
+}
+
+test "time that was given up isn't used again on the strength of an old report" {
+  var radio = confirmed_radio()
+  own = Turn { radio: 0, beacon: 0, slot: radio.slot }
+  radio.hear_at(600_000, turn_at(2, 600_000), [own, turn_at(3, 800_000)])
+  given_up = radio.send_next_beacon().turn
+  expect given_up.slot.start > 900_000
+
+  // Radio 3 has gone, but radio 1's beacons are lost, so it never confirms the larger slot.
+  radio.hear_at(1_600_000, turn_at(2, 600_000), [given_up])
+  _ = radio.send_next_beacon()
+  expect radio.slot.start < 900_000
+  radio.hear_at(2_600_000, turn_at(2, 600_000), [Turn { ..own, slot: radio.slot }])
+  expect radio.act(2_602_000) == :listen(2_000_000 + given_up.slot.start + 500)
 }
 
 test "a radio gives up time as soon as it hears that a hidden rival has it" {
