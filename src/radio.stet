@@ -12,6 +12,9 @@ pub type BeaconLength = Int where 1 <= it <= cycle / 20
 // One missed beacon can leave two and a half cycles of silence, so two cycles wouldn't be enough.
 pub type Patience = Int where 3 <= it <= 1000
 
+// A pause in the data is long enough for every radio in range to send one beacon.
+const pause_length = 3 * cycle / 2
+
 // Every radio in a network has the same one.
 pub data Config {
   beacon_length: BeaconLength,
@@ -23,6 +26,7 @@ pub data Config {
 pub data Beacon {
   turn: Turn,
   overheard: List<Turn>,  // the turns of the sender's neighbors
+  asks_for_pause: Bool = false,
 }
 
 // What a radio does from now until the given time, when it has to be asked again.
@@ -49,18 +53,20 @@ pub type Radio {
   pub readonly next_beacon: Int,
   pub readonly slot: Slot = no_slot,
   neighbors: Map<RadioId, Neighbor> = Map(),
+  has_heard_noise: Bool = false,  // since its last beacon
+  paused_until: Int,
 }
   // The slot never overlaps one that the radio knows of, whether it's one hop away or two.
   claim every _, neighbor in @neighbors { respects(@slot, neighbor) }
 
 // A radio that listens for two cycles before it speaks, which is long enough to hear everyone.
 pub fn Radio.new(id: RadioId, config: Config, take rng: random.Rng, now: Int) -> Radio {
-  Radio { id, config, rng, is_surveying: true, next_beacon: now + 2 * cycle }
+  Radio { id, config, rng, is_surveying: true, next_beacon: now + 2 * cycle, paused_until: now }
 }
 
 // A radio that sends a beacon the moment that it wakes.
 pub fn Radio.eager(id: RadioId, config: Config, take rng: random.Rng, now: Int) -> Radio {
-  Radio { id, config, rng, is_surveying: false, next_beacon: now }
+  Radio { id, config, rng, is_surveying: false, next_beacon: now, paused_until: now }
 }
 
 // Takes in a beacon that began at `began_at`, and at once gives up any time that it says is taken.
@@ -94,7 +100,12 @@ pub fn Radio.hear(edit self, beacon: Beacon, began_at: Int) {
   @slot = give_way(@slot.without(turn.slot, keep), keep, overheard)
   granted = beacon.overheard.first_where(other => other.radio == @id)?.slot.shifted(origin)
   @neighbors[turn.radio] = Neighbor { heard_at: began_at, turn, overheard, granted }
+  if beacon.asks_for_pause { @paused_until = began_at + pause_length }
 }
+
+// A collision means that someone in range isn't known to someone else, and the data may be what's
+// drowning them out. So the next beacon asks every neighbor for a pause.
+pub fn Radio.hear_noise(edit self) { @has_heard_noise = true }
 
 // Call this when the radio wakes, and then whenever its last action ends.
 pub fn Radio.act(edit self, now: Int) -> Action {
@@ -138,7 +149,10 @@ pub fn Radio.act(edit self, now: Int) -> Action {
 
   @neighbors.retain((_, neighbor) => now - neighbor.heard_at <= @config.patience * cycle)
   @plan_next_turn(now)
-  :send_beacon(now + @config.beacon_length, @beacon(now))
+  beacon = @beacon(now)
+  if @has_heard_noise { @paused_until = now + pause_length }
+  @has_heard_noise = false
+  :send_beacon(now + @config.beacon_length, beacon)
 }
 
 // The part of the slot that every neighbor has reported back. Two hidden rivals may claim the same
@@ -157,6 +171,7 @@ fn Radio.confirmed_slot(self) -> Slot {
 }
 
 fn Radio.act_between_beacons(self, now: Int) -> Action {
+  if now < @paused_until { return :listen(min(@paused_until, @next_beacon)) }
   usable = @confirmed_slot().trimmed(@config.guard)
   if usable.length == 0 { return :listen(@next_beacon) }
   time_left = usable.reach(phase_of(now)).after
@@ -190,7 +205,8 @@ fn Radio.choose_first_beacon(edit self, now: Int) {
 
 fn Radio.plan_next_turn(edit self, now: Int) {
   rivals = @rivals()
-  @next_beacon = now + cycle + @choose_move(phase_of(now), rivals)
+  move = @choose_move(phase_of(now), rivals)
+  @next_beacon = now + cycle + move
   beacon = phase_of(@next_beacon)
 
   // A radio that's alone has nobody to send to, so it claims nothing.
@@ -201,13 +217,25 @@ fn Radio.plan_next_turn(edit self, now: Int) {
   for _, edit neighbor in @neighbors { neighbor.granted = neighbor.granted?.within(@slot, beacon) }
 }
 
-// The beacon stays inside the confirmed slot, so moving it can't cause a collision.
-fn Radio.choose_move(self, beacon: Phase, rivals: [Turn]) -> Int {
-  room = @confirmed_slot().reach(beacon)
-  earliest = -max(room.before - @config.guard, 0)
-  latest = max(room.after - @config.guard - @config.beacon_length, 0)
+// A radio can't hear its own beacon collide, so these are the only signs of it.
+fn Radio.may_be_colliding(self) -> Bool {
+  @has_heard_noise or @neighbors.is_empty() or @neighbors.any((_, known) => known.granted is none)
+}
+
+// How much later than a cycle from now the next beacon should be.
+fn Radio.choose_move(edit self, beacon: Phase, rivals: [Turn]) -> Int {
+  // Beacons that are on top of each other see the same midpoint, so only chance can part them.
+  spread = if @may_be_colliding() { 4 * @config.beacon_length } else { 0 }
+  jitter = @rng.between(-spread, spread)
+  confirmed = @confirmed_slot()
+  if confirmed.length == 0 { return jitter }
+
+  // The beacon stays inside the confirmed slot, so moving it can't cause a collision.
+  room = confirmed.reach(beacon)
+  earliest = -(room.before - @config.guard).clamp(0, cycle / 4)
+  latest = (room.after - @config.guard - @config.beacon_length).clamp(0, cycle / 4)
   nudge = gaps_around(@id, beacon, rivals)?.nudge() else 0
-  nudge.clamp(earliest, latest)
+  (nudge + jitter).clamp(earliest, latest)
 }
 
 fn Radio.beacon(self, now: Int) -> Beacon {
@@ -215,5 +243,6 @@ fn Radio.beacon(self, now: Int) -> Beacon {
   Beacon {
     turn: Turn { radio: @id, beacon: phase_of(@next_beacon), slot: @slot }.shifted(origin),
     overheard: @neighbors.map((_, neighbor) => neighbor.turn.shifted(origin)),
+    asks_for_pause: @has_heard_noise,
   }
 }

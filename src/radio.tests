@@ -3,6 +3,9 @@ const config = Config { beacon_length: 2000, guard: 500, patience: 3 }
 // Radio 0, whose first beacon is due at time 0.
 fn eager_radio() -> Radio { Radio.eager(0, config, random.new(1), 0) }
 
+// Radio 0's turn before it has claimed anything. A neighbor that reports it has heard radio 0.
+const unclaimed = Turn { radio: 0, beacon: 0, slot: no_slot }
+
 // A turn whose beacon is at `beacon`, and whose slot reaches 100,000 ticks to each side of it.
 fn turn_at(radio: RadioId, beacon: Phase) -> Turn {
   Turn { radio, beacon, slot: Slot { start: phase_of(beacon - 100_000), length: 200_000 } }
@@ -23,7 +26,7 @@ fn Radio.send_next_beacon(edit self) -> Beacon {
 // Radio 0 at time 500,000, just after radio 1 has reported its first slot back.
 fn confirmed_radio(also_reported: [Turn] = []) -> Radio {
   var radio = eager_radio()
-  radio.hear_at(-500_000, turn_at(1, 500_000))
+  radio.hear_at(-500_000, turn_at(1, 500_000), [unclaimed])
   own = radio.send_next_beacon().turn
   radio.hear_at(500_000, turn_at(1, 500_000), [own] + also_reported)
   radio
@@ -31,8 +34,8 @@ fn confirmed_radio(also_reported: [Turn] = []) -> Radio {
 
 test "a radio claims halfway to each side, and stays put until that's reported back" {
   var radio = eager_radio()
-  radio.hear_at(-500_000, turn_at(1, 500_000))
-  radio.hear_at(-300_000, turn_at(2, 700_000))
+  radio.hear_at(-500_000, turn_at(1, 500_000), [unclaimed])
+  radio.hear_at(-300_000, turn_at(2, 700_000), [unclaimed])
   beacon = radio.send_next_beacon()
   expect beacon.turn == Turn { radio: 0, beacon: 0, slot: Slot { start: 851_000, length: 400_000 } }
   expect beacon.overheard == [turn_at(1, 500_000), turn_at(2, 700_000)]
@@ -78,7 +81,7 @@ test "time that was given up isn't used again on the strength of an old report" 
 
 test "a radio gives up time as soon as it hears that a hidden rival has it" {
   var radio = eager_radio()
-  radio.hear_at(-500_000, turn_at(1, 500_000))
+  radio.hear_at(-500_000, turn_at(1, 500_000), [unclaimed])
   _ = radio.send_next_beacon()
   expect radio.slot == Slot { start: 751_000, length: 500_000 }
   radio.hear_at(500_000, turn_at(1, 500_000), [turn_at(2, 850_000)])
@@ -87,7 +90,7 @@ test "a radio gives up time as soon as it hears that a hidden rival has it" {
 
 test "a silent neighbor keeps its time until patience runs out" {
   var radio = eager_radio()
-  radio.hear_at(-500_000, turn_at(1, 500_000))
+  radio.hear_at(-500_000, turn_at(1, 500_000), [unclaimed])
   for _ in 0..3 {
     expect radio.send_next_beacon().overheard == [turn_at(1, 500_000)]
     expect radio.slot == Slot { start: 751_000, length: 500_000 }
@@ -101,4 +104,36 @@ test "a newcomer listens first, and then starts in the middle half of a gap" (se
   expect radio.act(0) == :listen(2 * cycle)
   radio.hear_at(1_000_000, turn_at(1, 0))
   expect radio.act(2 * cycle) is :listen(first_beacon) and 2_250_000 <= first_beacon <= 2_750_000
+}
+
+test "a radio that hears noise asks once for a pause, and keeps it too" {
+  var radio = confirmed_radio()
+  radio.hear_noise()
+  expect radio.send_next_beacon().asks_for_pause
+  expect radio.act(1_002_000) == :listen(radio.next_beacon)
+  expect not radio.send_next_beacon().asks_for_pause
+}
+
+test "a pause that a neighbor asks for stops data for a cycle and a half, but not beacons" {
+  var radio = confirmed_radio()
+  own = Turn { ..unclaimed, slot: radio.slot }.shifted(500_000)
+  radio.hear(Beacon { turn: turn_at(1, 0), overheard: [own], asks_for_pause: true }, 500_000)
+  expect radio.act(800_000) == :listen(1_000_000)
+  expect not radio.send_next_beacon().asks_for_pause
+  expect radio.act(1_800_000) == :listen(2_000_000)
+  _ = radio.send_next_beacon()
+  expect radio.act(2_002_000) == :send_data(2_250_500)
+}
+
+test "a radio that nobody has heard moves its beacon by chance" {
+  has_neighbor = each(false, true)
+  var moves = Set<Int>()
+  for seed in 0..20 {
+    var radio = Radio.eager(0, config, random.new(seed), 0)
+    if has_neighbor { radio.hear_at(-500_000, turn_at(1, 500_000)) }
+    _ = radio.send_next_beacon()
+    moves.add(radio.next_beacon - cycle)
+  }
+
+  expect moves.size == 20 and moves.all(move => move.abs() <= 8000)
 }
