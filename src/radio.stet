@@ -12,6 +12,9 @@ pub type BeaconLength = Int where 1 <= it <= cycle / 20
 // One missed beacon can leave two and a half cycles of silence, so two cycles wouldn't be enough.
 pub type Patience = Int where 3 <= it <= 1000
 
+// The farthest that a beacon moves in one cycle.
+const max_move = cycle / 4
+
 // A pause in the data is long enough for every radio in range to send one beacon.
 const pause_length = 3 * cycle / 2
 
@@ -217,25 +220,29 @@ fn Radio.plan_next_turn(edit self, now: Int) {
   for _, edit neighbor in @neighbors { neighbor.granted = neighbor.granted?.within(@slot, beacon) }
 }
 
-// A radio can't hear its own beacon collide, so these are the only signs of it.
+// A radio can't hear its own beacon collide, so it goes by these signs.
 fn Radio.may_be_colliding(self) -> Bool {
-  @has_heard_noise or @neighbors.is_empty() or @neighbors.any((_, known) => known.granted is none)
+  @has_heard_noise or @neighbors.any((_, neighbor) => neighbor.granted is none)
 }
 
 // How much later than a cycle from now the next beacon should be.
 fn Radio.choose_move(edit self, beacon: Phase, rivals: [Turn]) -> Int {
-  // Beacons that are on top of each other see the same midpoint, so only chance can part them.
-  spread = if @may_be_colliding() { 4 * @config.beacon_length } else { 0 }
-  jitter = @rng.between(-spread, spread)
-  confirmed = @confirmed_slot()
-  if confirmed.length == 0 { return jitter }
+  claim -max_move <= result <= max_move
 
-  // The beacon stays inside the confirmed slot, so moving it can't cause a collision.
-  room = confirmed.reach(beacon)
-  earliest = -(room.before - @config.guard).clamp(0, cycle / 4)
-  latest = (room.after - @config.guard - @config.beacon_length).clamp(0, cycle / 4)
-  nudge = gaps_around(@id, beacon, rivals)?.nudge() else 0
-  (nudge + jitter).clamp(earliest, latest)
+  // A radio that hears nobody may be in lockstep with everybody.
+  gaps = gaps_around(@id, beacon, rivals) else return @rng.between(-max_move, max_move)
+
+  // The beacon stays inside the confirmed slot, so that moving it can't cause a collision.
+  room = @confirmed_slot().reach(beacon)
+  earliest = -max(room.before - @config.guard, 0)
+  latest = max(room.after - @config.guard - @config.beacon_length, 0)
+  if not @may_be_colliding() { return gaps.nudge().clamp(earliest, latest) }
+
+  // Beacons that are on top of each other see the same midpoint, so only chance can part them. A
+  // cramped slot would hold them together, so it's no longer a limit.
+  spread = 4 * @config.beacon_length
+  move = (gaps.nudge() + @rng.between(-spread, spread)).clamp(-max_move, max_move)
+  if latest - earliest < spread { move } else { move.clamp(earliest, latest) }
 }
 
 fn Radio.beacon(self, now: Int) -> Beacon {

@@ -126,7 +126,7 @@ test "a pause that a neighbor asks for stops data for a cycle and a half, but no
 }
 
 test "a radio that nobody has heard moves its beacon by chance" {
-  has_neighbor = each(false, true)
+  (has_neighbor, limit) = each((false, 250_000), (true, 8000))
   var moves = Set<Int>()
   for seed in 0..20 {
     var radio = Radio.eager(0, config, random.new(seed), 0)
@@ -135,5 +135,6 @@ test "a radio that nobody has heard moves its beacon by chance" {
     moves.add(radio.next_beacon - cycle)
   }
 
-  expect moves.size == 20 and moves.all(move => move.abs() <= 8000)
+  expect moves.size == 20 and moves.all(move => move.abs() <= limit)
+  expect moves.any(move => move.abs() > limit / 2)
 }

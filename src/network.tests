@@ -1,0 +1,72 @@
+fn run(layout_text: Str, setup: Setup) -> List<Outcome> {
+  var network = Network.new(layouts.parse(layout_text), setup), outcomes = List<Outcome>()
+  while network.next_outcome() is some(outcome) { outcomes.push(outcome) }
+  outcomes
+}
+
+fn collisions_since(outcomes: [Outcome], first_cycle: Int) -> Int {
+  outcomes.count(each => each.collision is not none and each.sent.start >= first_cycle * cycle)
+}
+
+// The ticks of data that a radio sent in one cycle.
+fn data_in(outcomes: [Outcome], sender: RadioId, number: Int) -> Int {
+  outcomes.filter(each => each.sent.sender == sender and each.sent.kind is :data).sum(each => {
+    max(min(each.sent.end, (number + 1) * cycle) - max(each.sent.start, number * cycle), 0)
+  })
+}
+
+// Whether the radio has one of `parts` equal turns, less its beacon and guards, to within 0.1%.
+fn has_share(outcomes: [Outcome], sender: RadioId, number: Int, parts: Int) -> Bool {
+  (data_in(outcomes, sender, number) - (cycle / parts - 2008)).abs() <= 1000
+}
+
+test "radios that start in lockstep spread out to equal shares" {
+  outcomes =
+    run("radio a b c d e start=eager\nlink a b c d e", Setup { cycles: 60, seed: each(0..10) })
+  expect outcomes[..5].all(each => each.collision is not none)
+  expect collisions_since(outcomes, 20) == 0
+  for id in 0..5 { expect has_share(outcomes, id, 59, 5) }
+}
+
+test "hidden rivals in lockstep find each other through their neighbor" {
+  layout = "radio a c start=eager\nradio b\nchain a b c"
+  outcomes = run(layout, Setup { cycles: 50, seed: each(0..10) })
+  expect outcomes[0].collision?.listener == 2
+  expect collisions_since(outcomes, 20) == 0
+  for id in 0..3 { expect has_share(outcomes, id, 49, 3) }
+}
+
+test "a newcomer gets a share, and gives it back when it leaves" {
+  layout = "radio a b c\nradio new wakes=30 leaves=70\nlink a b c new"
+  outcomes = run(layout, Setup { cycles: 110, seed: each(0..10) })
+  expect collisions_since(outcomes, 40) == 0
+  expect outcomes.all(each => each.sent.sender != 3 or 32 * cycle <= each.sent.start < 70 * cycle)
+  for id in 0..4 { expect has_share(outcomes, id, 69, 4) }
+  for id in 0..3 { expect has_share(outcomes, id, 109, 3) }
+}
+
+test "a newcomer joins two networks whose data drowns each other out" {
+  layout = "radio a b d e\nradio c wakes=20\nchain a b c d e"
+  outcomes = run(layout, Setup { cycles: 60, seed: each(0..20) })
+  expect collisions_since(outcomes, 35) == 0
+  for id in 0..5 { expect data_in(outcomes, id, 59) > cycle / 6 }
+}
+
+test "a radio that's alone sends beacons and no data" {
+  outcomes = run("radio a", Setup { cycles: 10 })
+  expect outcomes.size >= 7 and outcomes.all(each => each.sent.kind is :beacon)
+}
+
+test "a link loses about the share of beacons that it's told to" {
+  layout = "radio a b c d\nlink a b\nlink c d loss=10"
+  outcomes = run(layout, Setup { cycles: 1000, loss: 30.0 })
+  expect 540 < outcomes.count(each => each.sent.sender < 2 and each.missed_by == 1) < 660
+  expect 160 < outcomes.count(each => each.sent.sender >= 2 and each.missed_by == 1) < 240
+}
+
+test "a seed repeats its run, and another seed doesn't" {
+  layout = "radio a b c\nchain a b c"
+  setup = Setup { cycles: 20, loss: 20.0, max_drift: 100 }
+  expect run(layout, setup) == run(layout, setup)
+  expect run(layout, setup) != run(layout, Setup { ..setup, seed: 2 })
+}
