@@ -70,3 +70,63 @@ test "a seed repeats its run, and another seed doesn't" {
   expect run(layout, setup) == run(layout, setup)
   expect run(layout, setup) != run(layout, Setup { ..setup, seed: 2 })
 }
+
+type Small = Int where 0 <= it < 8
+
+// Eight radios with any links at all. Each entry of `arrivals` sets when the next one wakes.
+fn any_layout(links: [(Small, Small)], arrivals: [(Small, Bool)]) -> Text {
+  var text = ""
+  for id in 0..8 {
+    (wait, is_eager) = arrivals.get(id) else (0, true)
+    text.add("radio r{id} wakes={wait * 3} start={if is_eager { "eager" } else { "listening" }}\n")
+  }
+
+  for (a, b) in links {
+    if a != b { text.add("link r{a} r{b}\n") }
+  }
+
+  text
+}
+
+test "any layout settles, and then has no collisions despite drift and losses" (
+  links: List<(Small, Small)>,
+  arrivals: List<(Small, Bool)>,
+  seed: u32,
+  is_lossy: Bool,
+  max_drift: u8,
+) {
+  setup = Setup { cycles: 80, seed, max_drift, loss: if is_lossy { 15.0 } else { 0.0 } }
+  outcomes = run(any_layout(links, arrivals), setup)
+  expect collisions_since(outcomes, 60) == 0
+  for (a, b) in links {
+    if a != b { expect data_in(outcomes, a, 79) > cycle / 50 }
+  }
+}
+
+test "one missed beacon in a settled network changes nothing that's sent" {
+  layout = "radio a b c d\nchain a b c d"
+  setup = Setup { cycles: 130, patience: 3 }
+  link = each("a b", "b a", "b c", "c b", "c d", "d c")
+  with_miss = run("{layout}\nmiss {link} at=120", setup)
+  expect with_miss.sum(each => each.missed_by) == 1
+  expect with_miss.map(each => each.sent) == run(layout, setup).map(each => each.sent)
+}
+
+test "one missed beacon causes no collision while the turns are still moving" {
+  layout = "radio a b c d e\nchain a b c d e\nlink b d"
+  setup = Setup { cycles: 25, patience: 3, max_drift: 100, seed: each(0..4) }
+  expect collisions_since(run(layout, setup), 6) == 0
+  for link in ["a b", "b a", "b c", "c b", "b d", "d b", "c d", "d c", "d e", "e d"] {
+    for at in 6..16 {
+      outcomes = run("{layout}\nmiss {link} at={at}", setup)
+      expect outcomes.sum(each => each.missed_by) == 1
+      expect collisions_since(outcomes, 6) == 0
+    }
+  }
+}
+
+test "a guard that's too small for the drift shows up as collisions" {
+  layout = "radio a drift=500\nradio b drift=-500\nlink a b"
+  expect collisions_since(run(layout, Setup { cycles: 40 }), 10) == 0
+  expect collisions_since(run(layout, Setup { cycles: 40, guard: 0 }), 10) > 0
+}
