@@ -18,6 +18,7 @@ data Options {
   beacon: BeaconLength = 2000,  // how long a beacon takes
   guard: Length?,  // the silence at each end of a slot, by default enough for the worst drift
   patience: Patience = 8,  // the silence after which a neighbor is forgotten
+  every_nth: Cycles?,  // draw every Nth cycle, by default enough for about 50 rows
   all_collisions: Bool,  // list every collision, and not just the first ten
 }
 
@@ -27,6 +28,7 @@ Options is cli.Cli {
   drift as "--drift PPM"
   beacon as "--beacon TICKS"
   guard as "--guard TICKS"
+  every_nth as "--every N"
   patience as "--patience CYCLES"
 }
 
@@ -42,7 +44,9 @@ fn Options.setup(self) -> Setup {
   }
 }
 
-fn Options.style(self) -> Style { Style { lists_every_collision: @all_collisions } }
+fn Options.style(self) -> Style {
+  Style { cycles_per_row: @every_nth, lists_every_collision: @all_collisions }
+}
 
 fn report_error(exit_code: u8, message: Str) -> u8 {
   io.report(exit_code, "radios: {system.unquoted_line(message)}")

@@ -25,6 +25,7 @@ test "every option reaches the simulation" with scenarios {
     "--beacon 500",
     "--guard 3000",
     "--patience 3",
+    "--every 5",
   )
   with_tool(() => {
     result = run_command("trio {option}")

@@ -1,14 +1,21 @@
 // Adds up a run's outcomes, and writes them out for a person to read.
 import unicode
 import ./air { Transmission }
-import ./network { Collision, Network, Outcome }
+import ./network { Collision, Cycles, Network, Outcome }
+import ./pictures { Strip }
 import ./slots { cycle }
 import ./turns { RadioId }
 
 // Unless the user asks for them all.
 const listed_collisions = 10
 
-pub data Style { lists_every_collision: Bool = false }
+// Unless the user says which cycles to draw, they're spaced to make about this many rows.
+const usual_rows = 50
+
+pub data Style { cycles_per_row: Cycles? = none, lists_every_collision: Bool = false }
+
+// One cycle of the whole network, and the transmissions lost since the row before.
+data Row { strip: Strip, collided: Int = 0 }
 
 // One radio's totals. Data only counts as airtime if its whole burst reached every neighbor intact.
 data Tally {
@@ -22,6 +29,10 @@ data Tally {
 type Report {
   style: Style,
   last_cycle: Int,
+  cycles_per_row: Cycles,
+  marks: List<u8>,
+  rows: List<Row>,
+  lanes: List<Strip>,  // each radio's last cycle
   tallies: List<Tally>,
   collisions: List<(Transmission, Collision)> = [],
   last_collision_cycle: Int = 0,
@@ -31,21 +42,59 @@ type Report {
 pub fn run(take network: Network, style: Style) -> Text {
   var report = Report.new(network, style)
   while network.next_outcome() is some(outcome) { report.add(outcome) }
-  [heading(network), report.collision_list(network), report.airtime_table(network)].join("\n")
+  sections = [
+    heading(network),
+    report.timeline(),
+    report.last_turns(network),
+    report.collision_list(network),
+    report.airtime_table(network),
+  ]
+  sections.join("\n")
 }
 
 fn Report.new(network: Network, style: Style) -> Report {
-  tallies = network.layout.stations.map(_ => Tally {})
-  Report { style, last_cycle: network.setup.cycles - 1, tallies }
+  stations = network.layout.stations
+  last_cycle = network.setup.cycles - 1
+  cycles_per_row = style.cycles_per_row else network.setup.cycles.ceil_div(usual_rows)
+  Report {
+    style,
+    last_cycle,
+    cycles_per_row,
+    marks: pictures.marks_for(stations),
+    rows: List.filled_by(last_cycle.ceil_div(cycles_per_row) + 1, row => {
+      Row { strip: Strip(min(row * cycles_per_row, last_cycle)) }
+    }),
+    lanes: stations.map(_ => Strip(last_cycle)),
+    tallies: stations.map(_ => Tally {}),
+  }
 }
 
 fn Report.add(edit self, outcome: Outcome) {
+  @draw(outcome)
+  @count(outcome)
+}
+
+// The first row that shows this time or a later one. A last beacon may outlast the run.
+fn Report.row_at(self, time: Int) -> Int {
+  min(time / cycle, @last_cycle).ceil_div(@cycles_per_row)
+}
+
+fn Report.draw(edit self, outcome: Outcome) {
   sent = outcome.sent
+  mark = @marks[sent.sender]
+  for row in @row_at(sent.start)..=@row_at(sent.end) { @rows[row].strip.draw(outcome, mark) }
+  @lanes[sent.sender].draw(outcome, mark)
+}
+
+fn Report.count(edit self, outcome: Outcome) {
+  sent = outcome.sent
+  row = @row_at(sent.start)
   edit tally = @tallies[sent.sender]
   if sent.kind is :beacon { tally.beacons += 1 }
   tally.missed += outcome.missed_by
   if outcome.collision is some(collision) {
     tally.collided += 1
+    @rows[row].collided += 1
     @last_collision_cycle = max(@last_collision_cycle, sent.start / cycle)
     if @style.lists_every_collision or @collisions.size < listed_collisions {
       @collisions.push((sent, collision))
@@ -66,6 +115,25 @@ fn heading(network: Network) -> Text {
 }
 
 fn name_of(network: Network, id: RadioId) -> Text { network.layout.stations[id].name }
+
+fn Report.timeline(self) -> Text {
+  var lines: List<List<Text>> = [["cycle", "", "lost"]]
+  for row in @rows {
+    lost = if row.collided > 0 { "{row.collided}" } else { "" }
+    lines.push(["{row.strip.number}", row.strip.text(), lost])
+  }
+
+  "Turns: {pictures.legend}\n" + unicode.format_table(lines, [:right, :left, :right])
+}
+
+fn Report.last_turns(self, network: Network) -> Text {
+  var lines = List<List<Text>>()
+  for id, lane in @lanes {
+    lines.push([name_of(network, id).pad_start("cycle".size), lane.text()])
+  }
+
+  "Cycle {@last_cycle}, radio by radio\n" + unicode.format_table(lines, [:right])
+}
 
 fn Report.collision_list(self, network: Network) -> Text {
   total = @tallies.sum(tally => tally.collided)

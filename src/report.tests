@@ -45,3 +45,19 @@ test "every collision is counted, and ten are listed unless the user asks for al
       + "  2.000050  a's data was lost at b to b's beacon\n".repeat(listed)
       + rest
 }
+
+test "the timeline ends with the last cycle, and counts collisions in cycles that it skips" {
+  var report = Report.new(sample_network(), Style { cycles_per_row: 2 })
+  report.add(Outcome { ..clash, sent: sent_by(0, :beacon, 1_000_000, 1_002_000) })
+  report.add(clash)
+  report.add(Outcome { sent: sent_by(1, :data, 2_875_000, 3_062_500) })
+  report.add(Outcome { sent: sent_by(1, :beacon, 3_999_999, 4_001_999) })
+  expect report.timeline() == """
+    Turns: a letter is a beacon, * several beacons, = data and ! a collision
+    cycle                                                                      lost
+        0  |                                                                |
+        2  |===!==                                                  ========|     2
+        3  |====                                                           b|
+
+    """
+}
