@@ -57,6 +57,18 @@ pub fn parse(text: Str) -> Layout {
 
 pub fn pair(a: RadioId, b: RadioId) -> Pair { (min(a, b), max(a, b)) }
 
+// The radio itself, its neighbors and theirs.
+pub fn Layout.within_two_hops(self, id: RadioId) -> Set<RadioId> {
+  var reached = Set.of([id])
+  for _ in 0..2 {
+    for (a, b) in @links.keys().filter(((a, b)) => reached.has(a) or reached.has(b)) {
+      reached.extend([a, b])
+    }
+  }
+
+  reached
+}
+
 fn Parser.read_line(edit self, line: Str) {
   words = line.cut('#').0.words().list()
   keyword = words.first() else return

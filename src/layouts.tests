@@ -20,6 +20,9 @@ test "every kind of line" {
   expect layout.misses == [Miss { listener: 3, sender: 2, at: 7_500_000 }]
 }
 
+expect parse("radio a b c d e f g\nchain a b c d e f g").within_two_hops(3)
+  == Set.of([1, 2, 3, 4, 5])
+
 table Mistake | line: Str                  | message: Str {
   keyword     | "node c"                   | "expected radio, link, chain or miss, but found node"
   no_name     | "radio drift=1"            | "expected a name"

@@ -2,7 +2,7 @@
 import cli
 import io
 import system
-import ./layouts { Percent }
+import ./layouts { Layout, Percent }
 import ./network { Cycles, MaxDrift, Network, Setup }
 import ./radio { BeaconLength, Patience }
 import ./report { Style }
@@ -19,6 +19,7 @@ data Options {
   guard: Length?,  // the silence at each end of a slot, by default enough for the worst drift
   patience: Patience = 8,  // the silence after which a neighbor is forgotten
   every_nth: Cycles?,  // draw every Nth cycle, by default enough for about 50 rows
+  near: Text?,  // draw only this radio and those within two hops of it
   all_collisions: Bool,  // list every collision, and not just the first ten
 }
 
@@ -29,6 +30,7 @@ Options is cli.Cli {
   beacon as "--beacon TICKS"
   guard as "--guard TICKS"
   every_nth as "--every N"
+  near as "--near RADIO"
   patience as "--patience CYCLES"
 }
 
@@ -44,8 +46,14 @@ fn Options.setup(self) -> Setup {
   }
 }
 
-fn Options.style(self) -> Style {
-  Style { cycles_per_row: @every_nth, lists_every_collision: @all_collisions }
+fn Options.style(self, layout: Layout) -> Style {
+  var style = Style { cycles_per_row: @every_nth, lists_every_collision: @all_collisions }
+  if @near is some(name) {
+    style.near = layout.stations.find_where(station => station.name == name)
+      else fail cli.invalid("radios", "--near names no radio in the layout")
+  }
+
+  style
 }
 
 fn report_error(exit_code: u8, message: Str) -> u8 {
@@ -64,7 +72,8 @@ fn main() -> u8 {
   }
 
   if layout.stations.is_empty() { return report_error(1, "the layout has no radios") }
-  output = report.run(Network.new(layout, options.setup()), options.style())
+  style = options.style(layout) catch e { return cli.report(e) }
+  output = report.run(Network.new(layout, options.setup()), style)
   io.with_stdout(add => add(output)) catch e {
     return report_error(3, "the output is incomplete: {e.text()}")
   }

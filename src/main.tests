@@ -44,6 +44,19 @@ test "an option that's out of range is refused" with scenarios {
   })
 }
 
+test "--near draws one neighborhood, and still counts everyone's airtime" with scenarios {
+  with_tool(() => {
+    layout = "radio x y z Q\nchain x y z Q"
+    (pictures, airtime) = run_command("- --near x", input: layout).stdout.cut_text("Collisions")
+    expect pictures.contains("=z=") and not pictures.contains("Q")
+    expect airtime == run_command("-", input: layout).stdout.cut_text("Collisions").1
+    expect run_command("trio --near x") == CommandResult {
+      exit_code: 2,
+      stderr: "radios: --near names no radio in the layout (see --help)\n",
+    }
+  })
+}
+
 test "a layout that's missing or wrong is refused" with scenarios {
   with_tool(() => {
     expect run_command("x")

@@ -12,9 +12,13 @@ const listed_collisions = 10
 // Unless the user says which cycles to draw, they're spaced to make about this many rows.
 const usual_rows = 50
 
-pub data Style { cycles_per_row: Cycles? = none, lists_every_collision: Bool = false }
+pub data Style {
+  cycles_per_row: Cycles? = none,
+  near: RadioId? = none,  // Draw only this radio and its rivals.
+  lists_every_collision: Bool = false,
+}
 
-// One cycle of the whole network, and the transmissions lost since the row before.
+// One cycle of the radios that are drawn, and what they lost to collisions since the row before.
 data Row { strip: Strip, collided: Int = 0 }
 
 // One radio's totals. Data only counts as airtime if its whole burst reached every neighbor intact.
@@ -30,7 +34,7 @@ type Report {
   style: Style,
   last_cycle: Int,
   cycles_per_row: Cycles,
-  marks: List<u8>,
+  marks: Map<RadioId, u8>,  // for the radios that are drawn
   rows: List<Row>,
   lanes: List<Strip>,  // each radio's last cycle
   tallies: List<Tally>,
@@ -56,11 +60,14 @@ fn Report.new(network: Network, style: Style) -> Report {
   stations = network.layout.stations
   last_cycle = network.setup.cycles - 1
   cycles_per_row = style.cycles_per_row else network.setup.cycles.ceil_div(usual_rows)
+  near = style.near.map(id => network.layout.within_two_hops(id))
+  drawn = List.filled_by(stations.size, id => RadioId(id)).filter(id => near?.has(id) else true)
+  marks = pictures.marks_for(drawn.map(id => stations[id]))
   Report {
     style,
     last_cycle,
     cycles_per_row,
-    marks: pictures.marks_for(stations),
+    marks: Map.of_pairs(List.filled_by(drawn.size, at => (drawn[at], marks[at]))),
     rows: List.filled_by(last_cycle.ceil_div(cycles_per_row) + 1, row => {
       Row { strip: Strip(min(row * cycles_per_row, last_cycle)) }
     }),
@@ -81,20 +88,19 @@ fn Report.row_at(self, time: Int) -> Int {
 
 fn Report.draw(edit self, outcome: Outcome) {
   sent = outcome.sent
-  mark = @marks[sent.sender]
+  mark = @marks.get(sent.sender) else return
+  if outcome.collision is not none { @rows[@row_at(sent.start)].collided += 1 }
   for row in @row_at(sent.start)..=@row_at(sent.end) { @rows[row].strip.draw(outcome, mark) }
   @lanes[sent.sender].draw(outcome, mark)
 }
 
 fn Report.count(edit self, outcome: Outcome) {
   sent = outcome.sent
-  row = @row_at(sent.start)
   edit tally = @tallies[sent.sender]
   if sent.kind is :beacon { tally.beacons += 1 }
   tally.missed += outcome.missed_by
   if outcome.collision is some(collision) {
     tally.collided += 1
-    @rows[row].collided += 1
     @last_collision_cycle = max(@last_collision_cycle, sent.start / cycle)
     if @style.lists_every_collision or @collisions.size < listed_collisions {
       @collisions.push((sent, collision))
@@ -128,8 +134,8 @@ fn Report.timeline(self) -> Text {
 
 fn Report.last_turns(self, network: Network) -> Text {
   var lines = List<List<Text>>()
-  for id, lane in @lanes {
-    lines.push([name_of(network, id).pad_start("cycle".size), lane.text()])
+  for id, _ in @marks {
+    lines.push([name_of(network, id).pad_start("cycle".size), @lanes[id].text()])
   }
 
   "Cycle {@last_cycle}, radio by radio\n" + unicode.format_table(lines, [:right])
