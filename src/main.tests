@@ -1,7 +1,7 @@
 // These tests run the real main on a simulated machine.
 import server/scenarios { CommandResult, run_command, start_command }
 
-const trio = "radio a c start=eager\nradio b\nchain a b c\n"
+const trio = "radio a c start=eager\nradio b leaves=20\nchain a b c\n"
 
 fn with_tool(scene: fn()) {
   scenarios.run(main, autostart: false, files: [("trio", trio)], scene)

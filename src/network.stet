@@ -158,15 +158,17 @@ fn Network.finish(edit self, sender: RadioId) -> Outcome {
   for reception in @air.finish(sender) {
     listener = reception.listener
     if not @nodes[listener].is_on_throughout(sent) { continue }
+    clock = @nodes[listener].clock
     if reception.spoiled_by is some(culprit) {
       if outcome.collision is none { outcome.collision = Collision { listener, culprit } }
-      if @nodes[listener].can_sense(sent) { @nodes[listener].radio.hear_noise() }
+      if @nodes[listener].can_sense(sent) {
+        @nodes[listener].radio.hear_noise(clock.reading(sent.start), clock.reading(sent.end))
+      }
     } else if sending.beacon is some(beacon) {
       if @is_missed(listener, sent) {
         outcome.missed_by += 1
       } else {
-        edit node = @nodes[listener]
-        node.radio.hear(beacon, node.clock.reading(sent.start))
+        @nodes[listener].radio.hear(beacon, clock.reading(sent.start))
       }
     }
   }

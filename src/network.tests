@@ -28,6 +28,13 @@ test "radios that start in lockstep spread out to equal shares" {
   for id in 0..5 { expect has_share(outcomes, id, 59, 5) }
 }
 
+test "a crowd in lockstep settles too" {
+  names = List.filled_by(50, id => "r{id}").join(" ")
+  outcomes = run("radio {names} start=eager\nlink {names}", Setup { cycles: 30 })
+  expect collisions_since(outcomes, 20) == 0
+  for id in 0..50 { expect data_in(outcomes, id, 29) > 0 }
+}
+
 test "hidden rivals in lockstep find each other through their neighbor" {
   layout = "radio a c start=eager\nradio b\nchain a b c"
   outcomes = run(layout, Setup { cycles: 50, seed: each(0..10) })

@@ -28,8 +28,8 @@ pub data Config {
 // Its phases count from the moment that the beacon began, which is all that two clocks share.
 pub data Beacon {
   turn: Turn,
-  overheard: List<Turn>,  // the turns of the sender's neighbors
-  asks_for_pause: Bool = false,
+  overheard: List<Turn>,   // the turns of the sender's neighbors
+  noise: List<Slot> = [],  // the collisions that the sender has heard since its last beacon
 }
 
 // What a radio does from now until the given time, when it has to be asked again.
@@ -56,7 +56,9 @@ pub type Radio {
   pub readonly next_beacon: Int,
   pub readonly slot: Slot = no_slot,
   neighbors: Map<RadioId, Neighbor> = Map(),
-  has_heard_noise: Bool = false,  // since its last beacon
+  last_beacon: Slot = no_slot,  // with a margin at each end
+  noise: List<Slot> = [],       // since the last beacon
+  has_collided: Bool = false,   // There was noise, here or at a neighbor, at the last beacon.
   paused_until: Int,
 }
   // The slot never overlaps one that the radio knows of, whether it's one hop away or two.
@@ -103,12 +105,22 @@ pub fn Radio.hear(edit self, beacon: Beacon, began_at: Int) {
   @slot = give_way(@slot.without(turn.slot, keep), keep, overheard)
   granted = beacon.overheard.first_where(other => other.radio == @id)?.slot.shifted(origin)
   @neighbors[turn.radio] = Neighbor { heard_at: began_at, turn, overheard, granted }
-  if beacon.asks_for_pause { @paused_until = began_at + pause_length }
+
+  // A collision means that someone is unknown to someone else, and data may be drowning them out.
+  if not beacon.noise.is_empty() { @paused_until = began_at + pause_length }
+  if beacon.noise.any(noise => noise.shifted(origin).overlaps(@last_beacon)) {
+    @has_collided = true
+  }
 }
 
-// A collision means that someone in range isn't known to someone else, and the data may be what's
-// drowning them out. So the next beacon asks every neighbor for a pause.
-pub fn Radio.hear_noise(edit self) { @has_heard_noise = true }
+// Takes in a transmission that couldn't be read. The next beacon will report it.
+pub fn Radio.hear_noise(edit self, began_at: Int, ended_at: Int) {
+  require began_at <= ended_at
+
+  noise = Slot { start: phase_of(began_at), length: min(ended_at - began_at, cycle) }
+  @noise.push(noise)
+  if noise.overlaps(@last_beacon) { @has_collided = true }
+}
 
 // Call this when the radio wakes, and then whenever its last action ends.
 pub fn Radio.act(edit self, now: Int) -> Action {
@@ -153,8 +165,7 @@ pub fn Radio.act(edit self, now: Int) -> Action {
   @neighbors.retain((_, neighbor) => now - neighbor.heard_at <= @config.patience * cycle)
   @plan_next_turn(now)
   beacon = @beacon(now)
-  if @has_heard_noise { @paused_until = now + pause_length }
-  @has_heard_noise = false
+  @start_listening_for_noise(now)
   :send_beacon(now + @config.beacon_length, beacon)
 }
 
@@ -220,29 +231,44 @@ fn Radio.plan_next_turn(edit self, now: Int) {
   for _, edit neighbor in @neighbors { neighbor.granted = neighbor.granted?.within(@slot, beacon) }
 }
 
-// A radio can't hear its own beacon collide, so it goes by these signs.
-fn Radio.may_be_colliding(self) -> Bool {
-  @has_heard_noise or @neighbors.any((_, neighbor) => neighbor.granted is none)
-}
-
 // How much later than a cycle from now the next beacon should be.
 fn Radio.choose_move(edit self, beacon: Phase, rivals: [Turn]) -> Int {
   claim -max_move <= result <= max_move
 
   // A radio that hears nobody may be in lockstep with everybody.
-  gaps = gaps_around(@id, beacon, rivals) else return @rng.between(-max_move, max_move)
+  gaps = gaps_around(@id, beacon, rivals) else return @choose_jump(beacon, rivals)
 
   // The beacon stays inside the confirmed slot, so that moving it can't cause a collision.
   room = @confirmed_slot().reach(beacon)
-  earliest = -max(room.before - @config.guard, 0)
-  latest = max(room.after - @config.guard - @config.beacon_length, 0)
-  if not @may_be_colliding() { return gaps.nudge().clamp(earliest, latest) }
+  earliest = -(room.before - @config.guard).clamp(0, max_move)
+  latest = (room.after - @config.guard - @config.beacon_length).clamp(0, max_move)
 
-  // Beacons that are on top of each other see the same midpoint, so only chance can part them. A
-  // cramped slot would hold them together, so it's no longer a limit.
-  spread = 4 * @config.beacon_length
-  move = (gaps.nudge() + @rng.between(-spread, spread)).clamp(-max_move, max_move)
-  if latest - earliest < spread { move } else { move.clamp(earliest, latest) }
+  // A cramped slot would hold colliding beacons together. Only they may jump out: if bystanders did
+  // too, a crowd would make new collisions faster than it mended them.
+  spread = 2 * @config.beacon_length
+  if @has_collided and latest - earliest < 2 * spread { return @choose_jump(beacon, rivals) }
+
+  // Beacons that are on top of each other see the same midpoint, so only chance can part them. Any
+  // noise is a reason to try, since the neighbors who could say so may be colliding too.
+  jitter = if @has_collided or not @noise.is_empty() { @rng.between(-spread, spread) } else { 0 }
+  (gaps.nudge() + jitter).clamp(earliest, latest)
+}
+
+fn Radio.choose_jump(edit self, beacon: Phase, rivals: [Turn]) -> Int {
+  guess = @rng.between(-max_move, max_move)
+  nudge = gaps_around(@id, phase_of(beacon + guess), rivals)?.nudge() else 0
+  if (guess + nudge).abs() <= max_move { guess + nudge } else { guess }
+}
+
+// Call this as a beacon goes out, with the noise so far in it.
+fn Radio.start_listening_for_noise(edit self, now: Int) {
+  if not @noise.is_empty() { @paused_until = now + pause_length }
+  @noise.clear()
+  @has_collided = false
+
+  // The margin takes in the data on each side of a beacon that coincides exactly with this one.
+  margin = 2
+  @last_beacon = Slot { start: phase_of(now - margin), length: @config.beacon_length + 2 * margin }
 }
 
 fn Radio.beacon(self, now: Int) -> Beacon {
@@ -250,6 +276,6 @@ fn Radio.beacon(self, now: Int) -> Beacon {
   Beacon {
     turn: Turn { radio: @id, beacon: phase_of(@next_beacon), slot: @slot }.shifted(origin),
     overheard: @neighbors.map((_, neighbor) => neighbor.turn.shifted(origin)),
-    asks_for_pause: @has_heard_noise,
+    noise: @noise.map(noise => noise.shifted(origin)),
   }
 }

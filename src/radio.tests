@@ -106,35 +106,61 @@ test "a newcomer listens first, and then starts in the middle half of a gap" (se
   expect radio.act(2 * cycle) is :listen(first_beacon) and 2_250_000 <= first_beacon <= 2_750_000
 }
 
-test "a radio that hears noise asks once for a pause, and keeps it too" {
+test "a radio reports noise once, and pauses its own data" {
   var radio = confirmed_radio()
-  radio.hear_noise()
-  expect radio.send_next_beacon().asks_for_pause
+  radio.hear_noise(600_000, 602_000)
+  expect radio.send_next_beacon().noise == [Slot { start: 600_000, length: 2000 }]
   expect radio.act(1_002_000) == :listen(radio.next_beacon)
-  expect not radio.send_next_beacon().asks_for_pause
+  expect radio.send_next_beacon().noise.is_empty()
 }
 
-test "a pause that a neighbor asks for stops data for a cycle and a half, but not beacons" {
+test "a neighbor's report of noise stops data for a cycle and a half, but not beacons" {
   var radio = confirmed_radio()
   own = Turn { ..unclaimed, slot: radio.slot }.shifted(500_000)
-  radio.hear(Beacon { turn: turn_at(1, 0), overheard: [own], asks_for_pause: true }, 500_000)
+  noise = Slot { start: 100_000, length: 2000 }
+  radio.hear(Beacon { turn: turn_at(1, 0), overheard: [own], noise: [noise] }, 500_000)
   expect radio.act(800_000) == :listen(1_000_000)
-  expect not radio.send_next_beacon().asks_for_pause
+  expect radio.send_next_beacon().noise.is_empty()
   expect radio.act(1_800_000) == :listen(2_000_000)
   _ = radio.send_next_beacon()
   expect radio.act(2_002_000) == :send_data(2_250_500)
 }
 
-test "a radio that nobody has heard moves its beacon by chance" {
-  (has_neighbor, limit) = each((false, 250_000), (true, 8000))
+// The different moves that 20 radios make at their second beacon, after `prepare` has had its say.
+fn second_moves(prepare: fn(edit Radio)) -> Set<Int> {
   var moves = Set<Int>()
   for seed in 0..20 {
     var radio = Radio.eager(0, config, random.new(seed), 0)
-    if has_neighbor { radio.hear_at(-500_000, turn_at(1, 500_000)) }
+    radio.hear_at(-500_000, turn_at(1, 500_000), [unclaimed])
+    _ = radio.send_next_beacon()
+    prepare(edit radio)
+    _ = radio.send_next_beacon()
+    moves.add(radio.next_beacon - 2 * cycle)
+  }
+
+  moves
+}
+
+test "a radio with no room jumps if its own beacon collided, and not if it's a bystander" {
+  expect second_moves((edit radio) => radio.hear_noise(300_000, 302_000)) == Set.of([0])
+  expect second_moves((edit radio) => radio.hear_noise(1000, 3000)).size == 20
+  report = Beacon {
+    turn: turn_at(1, 0),
+    overheard: [],
+    noise: [Slot { start: 500_000, length: 9 }],
+  }
+
+  expect second_moves((edit radio) => radio.hear(report, 500_000)).size == 20
+}
+
+test "a radio that hears nobody moves its beacon by chance" {
+  var moves = Set<Int>()
+  for seed in 0..20 {
+    var radio = Radio.eager(0, config, random.new(seed), 0)
     _ = radio.send_next_beacon()
     moves.add(radio.next_beacon - cycle)
   }
 
-  expect moves.size == 20 and moves.all(move => move.abs() <= limit)
-  expect moves.any(move => move.abs() > limit / 2)
+  expect moves.size == 20 and moves.all(move => move.abs() <= 250_000)
+  expect moves.any(move => move.abs() > 125_000)
 }
