@@ -47,7 +47,7 @@ test "a newcomer gets a share, and gives it back when it leaves" {
   layout = "radio a b c\nradio new wakes=30 leaves=70\nlink a b c new"
   outcomes = run(layout, Setup { cycles: 110, seed: each(0..10) })
   expect collisions_since(outcomes, 40) == 0
-  expect outcomes.all(each => each.sent.sender != 3 or 32 * cycle <= each.sent.start < 70 * cycle)
+  expect outcomes.all(each => each.sent.sender != 3 or 33 * cycle <= each.sent.start < 70 * cycle)
   for id in 0..4 { expect has_share(outcomes, id, 69, 4) }
   for id in 0..3 { expect has_share(outcomes, id, 109, 3) }
 }

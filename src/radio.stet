@@ -15,6 +15,9 @@ pub type Patience = Int where 3 <= it <= 1000
 // The farthest that a beacon moves in one cycle.
 const max_move = cycle / 4
 
+// A radio claims nothing for this long after it wakes, so one missed beacon can't hide a neighbor.
+const survey_length = 3 * cycle
+
 // A pause in the data is long enough for every radio in range to send one beacon.
 const pause_length = 3 * cycle / 2
 
@@ -52,7 +55,8 @@ pub type Radio {
   id: RadioId,
   config: Config,
   rng: random.Rng,
-  is_surveying: Bool,  // It has only listened so far, and will choose its place at `next_beacon`.
+  survey_ends: Int,
+  has_place: Bool,  // If it hasn't, it only listens, and will choose one at `next_beacon`.
   pub readonly next_beacon: Int,
   pub readonly slot: Slot = no_slot,
   neighbors: Map<RadioId, Neighbor> = Map(),
@@ -64,14 +68,27 @@ pub type Radio {
   // The slot never overlaps one that the radio knows of, whether it's one hop away or two.
   claim every _, neighbor in @neighbors { respects(@slot, neighbor) }
 
-// A radio that listens for two cycles before it speaks, which is long enough to hear everyone.
+// A radio that only listens until its survey ends.
 pub fn Radio.new(id: RadioId, config: Config, take rng: random.Rng, now: Int) -> Radio {
-  Radio { id, config, rng, is_surveying: true, next_beacon: now + 2 * cycle, paused_until: now }
+  claim result.slot.length == 0 and result.survey_ends == now + 3 * cycle
+
+  survey_ends = now + survey_length
+  Radio {
+    id,
+    config,
+    rng,
+    survey_ends,
+    has_place: false,
+    next_beacon: survey_ends,
+    paused_until: now,
+  }
 }
 
 // A radio that sends a beacon the moment that it wakes.
 pub fn Radio.eager(id: RadioId, config: Config, take rng: random.Rng, now: Int) -> Radio {
-  Radio { id, config, rng, is_surveying: false, next_beacon: now, paused_until: now }
+  claim result.slot.length == 0 and result.survey_ends == now + 3 * cycle
+
+  Radio { ..Radio.new(id, config, rng, now), has_place: true, next_beacon: now }
 }
 
 // Takes in a beacon that began at `began_at`, and at once gives up any time that it says is taken.
@@ -133,9 +150,11 @@ pub fn Radio.act(edit self, now: Int) -> Action {
     }
   }
 
+  claim if now < @survey_ends and old @slot.length == 0 { @slot.length == 0 }
+
   // Beacons are at most a cycle and a quarter apart, so three cycles span more than one miss.
   claim if result is :send_beacon(_, _) { 3 * cycle / 4 <= @next_beacon - now <= 5 * cycle / 4 }
-  claim if now >= old @next_beacon and not old @is_surveying { result is :send_beacon(_, _) }
+  claim if now >= old @next_beacon and old @has_place { result is :send_beacon(_, _) }
 
   // A beacon announces the radio's own slot, and passes on every neighbor's.
   claim if result is :send_beacon(_, beacon) {
@@ -157,7 +176,7 @@ pub fn Radio.act(edit self, now: Int) -> Action {
   }
 
   if now < @next_beacon { return @act_between_beacons(now) }
-  if @is_surveying {
+  if not @has_place {
     @choose_first_beacon(now)
     return :listen(@next_beacon)
   }
@@ -214,7 +233,7 @@ fn Radio.choose_first_beacon(edit self, now: Int) {
   guess = @rng.below(cycle)
   nudge = gaps_around(@id, guess, @rivals())?.nudge() else 0
   @next_beacon = now + 1 + phase_of(guess + nudge - now - 1)
-  @is_surveying = false
+  @has_place = true
 }
 
 fn Radio.plan_next_turn(edit self, now: Int) {
@@ -225,7 +244,7 @@ fn Radio.plan_next_turn(edit self, now: Int) {
 
   // A radio that's alone has nobody to send to, so it claims nothing.
   fair = gaps_around(@id, beacon, rivals)?.fair_slot(beacon, @config.beacon_length) else no_slot
-  @slot = give_way(fair, beacon, rivals)
+  @slot = if now < @survey_ends { no_slot } else { give_way(fair, beacon, rivals) }
 
   // Time that's given up now may go to a rival, so having it back takes a new report.
   for _, edit neighbor in @neighbors { neighbor.granted = neighbor.granted?.within(@slot, beacon) }

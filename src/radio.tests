@@ -1,7 +1,9 @@
 const config = Config { beacon_length: 2000, guard: 500, patience: 3 }
 
-// Radio 0, whose first beacon is due at time 0.
-fn eager_radio() -> Radio { Radio.eager(0, config, random.new(1), 0) }
+// Radio 0, whose survey is over and whose first beacon is due at time 0.
+fn ready_radio(seed: Int = 1) -> Radio {
+  Radio { ..Radio.eager(0, config, random.new(seed), 0), survey_ends: 0 }
+}
 
 // Radio 0's turn before it has claimed anything. A neighbor that reports it has heard radio 0.
 const unclaimed = Turn { radio: 0, beacon: 0, slot: no_slot }
@@ -25,7 +27,7 @@ fn Radio.send_next_beacon(edit self) -> Beacon {
 
 // Radio 0 at time 500,000, just after radio 1 has reported its first slot back.
 fn confirmed_radio(also_reported: [Turn] = []) -> Radio {
-  var radio = eager_radio()
+  var radio = ready_radio()
   radio.hear_at(-500_000, turn_at(1, 500_000), [unclaimed])
   own = radio.send_next_beacon().turn
   radio.hear_at(500_000, turn_at(1, 500_000), [own] + also_reported)
@@ -33,7 +35,7 @@ fn confirmed_radio(also_reported: [Turn] = []) -> Radio {
 }
 
 test "a radio claims halfway to each side, and stays put until that's reported back" {
-  var radio = eager_radio()
+  var radio = ready_radio()
   radio.hear_at(-500_000, turn_at(1, 500_000), [unclaimed])
   radio.hear_at(-300_000, turn_at(2, 700_000), [unclaimed])
   beacon = radio.send_next_beacon()
@@ -80,7 +82,7 @@ test "time that was given up isn't used again on the strength of an old report" 
 }
 
 test "a radio gives up time as soon as it hears that a hidden rival has it" {
-  var radio = eager_radio()
+  var radio = ready_radio()
   radio.hear_at(-500_000, turn_at(1, 500_000), [unclaimed])
   _ = radio.send_next_beacon()
   expect radio.slot == Slot { start: 751_000, length: 500_000 }
@@ -89,7 +91,7 @@ test "a radio gives up time as soon as it hears that a hidden rival has it" {
 }
 
 test "a silent neighbor keeps its time until patience runs out" {
-  var radio = eager_radio()
+  var radio = ready_radio()
   radio.hear_at(-500_000, turn_at(1, 500_000), [unclaimed])
   for _ in 0..3 {
     expect radio.send_next_beacon().overheard == [turn_at(1, 500_000)]
@@ -101,9 +103,17 @@ test "a silent neighbor keeps its time until patience runs out" {
 
 test "a newcomer listens first, and then starts in the middle half of a gap" (seed: u16) {
   var radio = Radio.new(0, config, random.new(seed), 0)
-  expect radio.act(0) == :listen(2 * cycle)
+  expect radio.act(0) == :listen(3 * cycle)
   radio.hear_at(1_000_000, turn_at(1, 0))
-  expect radio.act(2 * cycle) is :listen(first_beacon) and 2_250_000 <= first_beacon <= 2_750_000
+  expect radio.act(3 * cycle) is :listen(first_beacon) and 3_250_000 <= first_beacon <= 3_750_000
+}
+
+test "an eager radio claims nothing until it has had two chances to hear every neighbor" {
+  var radio = Radio.eager(0, config, random.new(1), 0)
+  radio.hear_at(-500_000, turn_at(1, 500_000))
+  for _ in 0..3 { expect radio.send_next_beacon().turn.slot.length == 0 }
+  radio.hear_at(2_500_000, turn_at(1, 500_000))
+  expect radio.send_next_beacon().turn.slot.length == 500_000
 }
 
 test "a radio reports noise once, and pauses its own data" {
@@ -130,7 +140,7 @@ test "a neighbor's report of noise stops data for a cycle and a half, but not be
 fn second_moves(prepare: fn(edit Radio)) -> Set<Int> {
   var moves = Set<Int>()
   for seed in 0..20 {
-    var radio = Radio.eager(0, config, random.new(seed), 0)
+    var radio = ready_radio(seed)
     radio.hear_at(-500_000, turn_at(1, 500_000), [unclaimed])
     _ = radio.send_next_beacon()
     prepare(edit radio)
@@ -156,7 +166,7 @@ test "a radio with no room jumps if its own beacon collided, and not if it's a b
 test "a radio that hears nobody moves its beacon by chance" {
   var moves = Set<Int>()
   for seed in 0..20 {
-    var radio = Radio.eager(0, config, random.new(seed), 0)
+    var radio = ready_radio(seed)
     _ = radio.send_next_beacon()
     moves.add(radio.next_beacon - cycle)
   }
