@@ -68,6 +68,15 @@ pub type Radio {
   // The slot never overlaps one that the radio knows of, whether it's one hop away or two.
   claim every _, neighbor in @neighbors { respects(@slot, neighbor) }
 
+// Data goes only in the radio's own slot, a guard away from its ends, and only in time that every
+// neighbor has reported back.
+spec fn Radio.may_send_data_at(self, phase: Phase) -> Bool {
+  covers(@slot, phase)
+    and covers(@slot, phase - @config.guard)
+    and covers(@slot, phase + @config.guard)
+    and every _, neighbor in @neighbors { covers(neighbor.granted else no_slot, phase) }
+}
+
 // A radio that only listens until its survey ends.
 pub fn Radio.new(id: RadioId, config: Config, take rng: random.Rng, now: Int) -> Radio {
   claim result.slot.length == 0 and result.survey_ends == now + 3 * cycle
@@ -162,17 +171,8 @@ pub fn Radio.act(edit self, now: Int) -> Action {
       and every _, known in @neighbors { beacon.overheard.has(known.turn.shifted(phase_of(-now))) }
   }
 
-  // Data goes only in the radio's own slot, a guard away from its ends, and only in time that every
-  // neighbor has reported back.
   claim if result is :send_data(until) {
-    now < until <= @next_beacon and every time in now..until {
-      covers(@slot, time)
-        and covers(@slot, time - @config.guard)
-        and covers(@slot, time + @config.guard)
-        and every _, known in @neighbors {
-          known.granted is some(granted) and covers(granted, time)
-        }
-    }
+    now < until <= @next_beacon and every time in now..until { @may_send_data_at(phase_of(time)) }
   }
 
   if now < @next_beacon { return @act_between_beacons(now) }
@@ -204,12 +204,23 @@ fn Radio.confirmed_slot(self) -> Slot {
 }
 
 fn Radio.act_between_beacons(self, now: Int) -> Action {
+  require now < @next_beacon
+  claim result is not :send_beacon(_, _)
+  claim if result is :send_data(until) {
+    now < until <= @next_beacon and every time in now..until { @may_send_data_at(phase_of(time)) }
+  }
+
   if now < @paused_until { return :listen(min(@paused_until, @next_beacon)) }
   usable = @confirmed_slot().trimmed(@config.guard)
   if usable.length == 0 { return :listen(@next_beacon) }
   time_left = usable.reach(phase_of(now)).after
-  if time_left > 0 { return :send_data(min(now + time_left, @next_beacon)) }
-  :listen(min(now + distance(phase_of(now), usable.start), @next_beacon))
+  if time_left == 0 {
+    return :listen(min(now + distance(phase_of(now), usable.start), @next_beacon))
+  }
+
+  until = min(now + time_left, @next_beacon)
+  prove every time in now..until { covers(usable, phase_of(time)) }
+  :send_data(until)
 }
 
 // One rival may be here several times, from reports of different ages. They all count, since any of
@@ -237,6 +248,12 @@ fn Radio.choose_first_beacon(edit self, now: Int) {
 }
 
 fn Radio.plan_next_turn(edit self, now: Int) {
+  claim cycle - max_move <= @next_beacon - now <= cycle + max_move
+  claim if now < @survey_ends { @slot.length == 0 }
+  claim every id, known in old @neighbors {
+    @neighbors.get(id) is some(kept) and kept == Neighbor { ..known, granted: kept.granted }
+  }
+
   rivals = @rivals()
   move = @choose_move(phase_of(now), rivals)
   @next_beacon = now + cycle + move

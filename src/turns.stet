@@ -1,7 +1,9 @@
 // Where a radio's beacon and slot belong, given the turns of its rivals. A rival is any radio
 // within two hops, since the two would collide at one of themselves or at a neighbor that they
 // share.
-import ./slots { Length, Phase, Reach, Slot, are_apart, cycle, distance, is_inside, phase_of }
+import ./slots {
+  Length, Phase, Reach, Slot, are_apart, covers, cycle, distance, is_inside, phase_of,
+}
 
 pub type RadioId = Size
 
@@ -9,6 +11,9 @@ pub type RadioId = Size
 pub data Turn { radio: RadioId, beacon: Phase, slot: Slot }
 
 pub fn Turn.shifted(self, ticks: Phase) -> Turn {
+  claim result.radio == @radio and result.beacon == (@beacon + ticks).floor_mod(cycle)
+  claim every time: Int { covers(result.slot, time + ticks) == covers(@slot, time) }
+
   Turn { radio: @radio, beacon: phase_of(@beacon + ticks), slot: @slot.shifted(ticks) }
 }
 
