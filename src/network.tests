@@ -137,3 +137,39 @@ test "a guard that's too small for the drift shows up as collisions" {
   expect collisions_since(run(layout, Setup { cycles: 40 }), 10) == 0
   expect collisions_since(run(layout, Setup { cycles: 40, guard: 0 }), 10) > 0
 }
+
+test "hidden rivals never collide over freed time, even when most beacons are lost" {
+  layout = "radio a b c d\nradio gone leaves=40\nchain a b c d\nlink gone b c"
+  outcomes = run(layout, Setup { cycles: 200, loss: 60.0, patience: 40, seed: each(0..10) })
+  expect collisions_since(outcomes, 40) == 0
+  expect outcomes.count(each => each.sent.kind is :data and each.sent.start > 100 * cycle) > 700
+}
+
+test "the collisions are those that a search of the whole run finds" (
+  links: List<(Small, Small)>,
+  arrivals: List<(Small, Bool)>,
+  seed: u32,
+) {
+  // With no guard, drift makes slots overlap by just a few ticks.
+  outcomes = run(any_layout(links, arrivals), Setup { cycles: 25, seed, max_drift: 5, guard: 0 })
+  var in_range = [[false; 8]; 8]
+  for (a, b) in links {
+    in_range[a][b] = true
+    in_range[b][a] = true
+  }
+
+  for Outcome { sent, collision, .. } in outcomes {
+    others = outcomes.map(each => each.sent).filter(other => {
+      other != sent and other.start < sent.end and sent.start < other.end
+    })
+
+    expect others.all(other => other.sender != sent.sender)
+    victims = [0, 1, 2, 3, 4, 5, 6, 7].filter(
+      id => id != sent.sender
+        and in_range[id][sent.sender]
+        and (arrivals.get(id)?.0 else 0) * 3 * cycle <= sent.start
+        and others.any(other => other.sender == id or in_range[id][other.sender])
+    )
+    expect if collision is some(found) { victims.has(found.listener) } else { victims.is_empty() }
+  }
+}
