@@ -67,6 +67,7 @@ pub type Radio {
 }
   // The slot never overlaps one that the radio knows of, whether it's one hop away or two.
   claim every _, neighbor in @neighbors { respects(@slot, neighbor) }
+  claim every method { @survey_ends == old @survey_ends }
 
 // Data goes only in the radio's own slot, a guard away from its ends, and only in time that every
 // neighbor has reported back.
@@ -122,6 +123,7 @@ pub fn Radio.hear(edit self, beacon: Beacon, began_at: Int) {
   }
 
   claim @next_beacon == old @next_beacon
+  claim is_inside(@slot, old @slot)
 
   origin = phase_of(began_at)
   turn = beacon.turn.shifted(origin)
@@ -129,6 +131,9 @@ pub fn Radio.hear(edit self, beacon: Beacon, began_at: Int) {
     beacon.overheard.filter(other => other.radio != @id).map(other => other.shifted(origin))
   keep = phase_of(@next_beacon)
   @slot = give_way(@slot.without(turn.slot, keep), keep, overheard)
+  prove is_inside(@slot, old @slot)  // So it's still clear of what the other neighbors said.
+  prove every _, neighbor in @neighbors { respects(@slot, neighbor) }
+  prove are_apart(@slot, turn.slot) and is_clear_of(@slot, overheard)
   granted = beacon.overheard.first_where(other => other.radio == @id)?.slot.shifted(origin)
   @neighbors[turn.radio] = Neighbor { heard_at: began_at, turn, overheard, granted }
 
@@ -142,6 +147,7 @@ pub fn Radio.hear(edit self, beacon: Beacon, began_at: Int) {
 // Takes in a transmission that couldn't be read. The next beacon will report it.
 pub fn Radio.hear_noise(edit self, began_at: Int, ended_at: Int) {
   require began_at <= ended_at
+  claim identical(self, Radio { ..old self, noise: @noise, has_collided: @has_collided })
 
   noise = Slot { start: phase_of(began_at), length: min(ended_at - began_at, cycle) }
   @noise.push(noise)
@@ -262,6 +268,7 @@ fn Radio.plan_next_turn(edit self, now: Int) {
   // A radio that's alone has nobody to send to, so it claims nothing.
   fair = gaps_around(@id, beacon, rivals)?.fair_slot(beacon, @config.beacon_length) else no_slot
   @slot = if now < @survey_ends { no_slot } else { give_way(fair, beacon, rivals) }
+  prove is_clear_of(@slot, rivals)  // And `rivals` has every turn that the radio knows of.
 
   // Time that's given up now may go to a rival, so having it back takes a new report.
   for _, edit neighbor in @neighbors { neighbor.granted = neighbor.granted?.within(@slot, beacon) }

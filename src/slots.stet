@@ -68,8 +68,9 @@ pub fn Slot.shifted(self, ticks: Phase) -> Slot {
 pub fn Slot.overlaps(self, other: Slot) -> Bool {
   claim result == not are_apart(self, other)
 
+  // If two slots share any time, they share the first tick of one of them.
   prove covers(self, @start) == (@length > 0)
-  prove covers(other, other.start) == (other.length > 0)
+  prove covers(other, other.start) == (other.length > 0)  // The same, the other way around.
 
   if @length == 0 or other.length == 0 { return false }
   distance(@start, other.start) < @length or distance(other.start, @start) < other.length
