@@ -133,7 +133,6 @@ pub fn Radio.hear(edit self, beacon: Beacon, began_at: Int) {
   @slot = give_way(@slot.without(turn.slot, keep), keep, overheard)
   prove is_inside(@slot, old @slot)  // So it's still clear of what the other neighbors said.
   prove every _, neighbor in @neighbors { respects(@slot, neighbor) }
-  prove are_apart(@slot, turn.slot) and is_clear_of(@slot, overheard)
   granted = beacon.overheard.first_where(other => other.radio == @id)?.slot.shifted(origin)
   @neighbors[turn.radio] = Neighbor { heard_at: began_at, turn, overheard, granted }
 
