@@ -10,6 +10,8 @@
 - **How does a newcomer get heard when data fills the cycle?** SPEC.md doesn't say. We assume that a
   radio can tell a collision from silence, even between its own data frames, and have it ask its
   neighbors for a pause.
+- **How crowded may a neighborhood be?** SPEC.md gives no size. Rule 4 needs room: the beacons within
+  two hops may fill up to about a fifth of the cycle. A fuller layout still runs, and shows its collisions.
 
 ## Rules that must always hold
 1. A radio never claims a data slot that overlaps one it knows of within two hops.
@@ -19,3 +21,20 @@
    midpoint of the ones before and after it, until everyone, even a newcomer, has a turn.
 5. The simulator tells the truth: it reports every collision and no others, counts each tick of
    airtime once, and gives the same run for the same input.
+
+## Other rules
+- Links work both ways, and don't change during a run. A later line's `loss` replaces an earlier one's.
+- Losses take only beacons, independently for each listener. A lost beacon is silence and not noise,
+  though it still collides with other transmissions.
+- A radio can't receive while it sends, and any overlap spoils both transmissions, however short it is.
+- A collision is counted once for each transmission that's spoiled, at however many neighbors. A
+  neighbor that was off for any part of the transmission doesn't count.
+- A burst of data that collided anywhere adds nothing to airtime. Beacons and guards aren't airtime.
+- In the table, `missed` counts each time that a neighbor lost one of that radio's beacons with no collision.
+- A radio that hears nobody claims no slot, sends no data and moves its beacon at random.
+- A beacon takes the same time, however many turns it reports.
+- If two beacons tie, the radio that's earlier in the layout counts as first.
+- A radio that leaves stops its data at once, finishes a beacon that it has begun, and says no goodbye.
+- Beacons are drawn with the radios' initials if those all differ, and otherwise with a to z and A to Z
+  in layout order, repeating.
+- A run is at most a billion cycles, and a clock is off by at most 1%.
