@@ -67,7 +67,9 @@ pub type Radio {
 }
   // The slot never overlaps one that the radio knows of, whether it's one hop away or two.
   claim every _, neighbor in @neighbors { respects(@slot, neighbor) }
-  claim every method { @survey_ends == old @survey_ends }
+  claim every method {
+    @id == old @id and @config == old @config and @survey_ends == old @survey_ends
+  }
 
 // Data goes only in the radio's own slot, a guard away from its ends, and only in time that every
 // neighbor has reported back.
@@ -80,6 +82,7 @@ spec fn Radio.may_send_data_at(self, phase: Phase) -> Bool {
 
 // A radio that only listens until its survey ends.
 pub fn Radio.new(id: RadioId, config: Config, take rng: random.Rng, now: Int) -> Radio {
+  claim result.id == id and result.config == config and result.neighbors.is_empty()
   claim result.slot.length == 0 and result.survey_ends == now + 3 * cycle
 
   survey_ends = now + survey_length
@@ -96,6 +99,7 @@ pub fn Radio.new(id: RadioId, config: Config, take rng: random.Rng, now: Int) ->
 
 // A radio that sends a beacon the moment that it wakes.
 pub fn Radio.eager(id: RadioId, config: Config, take rng: random.Rng, now: Int) -> Radio {
+  claim result.id == id and result.config == config and result.neighbors.is_empty()
   claim result.slot.length == 0 and result.survey_ends == now + 3 * cycle
 
   Radio { ..Radio.new(id, config, rng, now), has_place: true, next_beacon: now }
@@ -162,6 +166,17 @@ pub fn Radio.act(edit self, now: Int) -> Action {
         and @neighbors.get(id) is some(kept)
         and kept == Neighbor { ..known, granted: kept.granted }
     }
+  }
+
+  // A neighbor is forgotten at the first beacon after its silence outlasts the radio's patience,
+  // and no sooner. Only hearing adds a neighbor, or changes what one said.
+  claim every id, known in old @neighbors {
+    @neighbors.has(id)
+      == (result is not :send_beacon(_, _) or now - known.heard_at <= @config.patience * cycle)
+  }
+
+  claim every id, kept in @neighbors {
+    (old @neighbors).get(id) is some(known) and kept == Neighbor { ..known, granted: kept.granted }
   }
 
   claim if now < @survey_ends and old @slot.length == 0 { @slot.length == 0 }
@@ -255,6 +270,7 @@ fn Radio.choose_first_beacon(edit self, now: Int) {
 fn Radio.plan_next_turn(edit self, now: Int) {
   claim cycle - max_move <= @next_beacon - now <= cycle + max_move
   claim if now < @survey_ends { @slot.length == 0 }
+  claim every id, _ in @neighbors { (old @neighbors).has(id) }
   claim every id, known in old @neighbors {
     @neighbors.get(id) is some(kept) and kept == Neighbor { ..known, granted: kept.granted }
   }

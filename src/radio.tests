@@ -91,9 +91,10 @@ test "a radio gives up time as soon as it hears that a hidden rival has it" {
 }
 
 test "a silent neighbor keeps its time until patience runs out" {
-  var radio = ready_radio()
+  patience: Patience = each(3, 4, 8, 1000)
+  var radio = Radio { ..ready_radio(), config: Config { ..config, patience } }
   radio.hear_at(-500_000, turn_at(1, 500_000), [unclaimed])
-  for _ in 0..3 {
+  for _ in 0..patience {
     expect radio.send_next_beacon().overheard == [turn_at(1, 500_000)]
     expect radio.slot == Slot { start: 751_000, length: 500_000 }
   }
