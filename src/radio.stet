@@ -126,7 +126,7 @@ pub fn Radio.hear(edit self, beacon: Beacon, began_at: Int) {
     other == sender or @neighbors.get(other) == (old @neighbors).get(other)
   }
 
-  claim @next_beacon == old @next_beacon
+  claim @next_beacon == old @next_beacon and @has_place == old @has_place
   claim is_inside(@slot, old @slot)
 
   origin = phase_of(began_at)
@@ -183,16 +183,31 @@ pub fn Radio.act(edit self, now: Int) -> Action {
 
   // Beacons are at most a cycle and a quarter apart, so three cycles span more than one miss.
   claim if result is :send_beacon(_, _) { 3 * cycle / 4 <= @next_beacon - now <= 5 * cycle / 4 }
-  claim if now >= old @next_beacon and old @has_place { result is :send_beacon(_, _) }
 
-  // A beacon announces the radio's own slot, and passes on every neighbor's.
+  // A beacon announces the radio's own turn, and passes on every neighbor's and no others.
   claim if result is :send_beacon(_, beacon) {
-    beacon.turn.slot == @slot.shifted(phase_of(-now))
+    beacon.turn.radio == @id
+      and beacon.turn.beacon == (@next_beacon - now).floor_mod(cycle)
+      and beacon.turn.slot == @slot.shifted(phase_of(-now))
+  }
+
+  claim if result is :send_beacon(_, beacon) {
+    beacon.overheard.size == @neighbors.size
       and every _, known in @neighbors { beacon.overheard.has(known.turn.shifted(phase_of(-now))) }
   }
 
+  // The radio keeps the time that it announced. Nothing changes before then, no action runs past
+  // it, and then the beacon goes out.
+  claim if now < old @next_beacon { identical(self, old self) }
+  claim (result is :send_beacon(_, _)) == (now >= old @next_beacon and old @has_place)
+  claim if now >= old @next_beacon { @has_place }
+  claim match result {
+    :listen(until) | :send_data(until) => now < until <= @next_beacon
+    :send_beacon(until, _) => until == now + @config.beacon_length
+  }
+
   claim if result is :send_data(until) {
-    now < until <= @next_beacon and every time in now..until { @may_send_data_at(phase_of(time)) }
+    every time in now..until { @may_send_data_at(phase_of(time)) }
   }
 
   if now < @next_beacon { return @act_between_beacons(now) }
@@ -225,9 +240,9 @@ fn Radio.confirmed_slot(self) -> Slot {
 
 fn Radio.act_between_beacons(self, now: Int) -> Action {
   require now < @next_beacon
-  claim result is not :send_beacon(_, _)
+  claim result is :listen(until) | :send_data(until) and now < until <= @next_beacon
   claim if result is :send_data(until) {
-    now < until <= @next_beacon and every time in now..until { @may_send_data_at(phase_of(time)) }
+    every time in now..until { @may_send_data_at(phase_of(time)) }
   }
 
   if now < @paused_until { return :listen(min(@paused_until, @next_beacon)) }

@@ -47,7 +47,7 @@ test "a radio claims halfway to each side, and stays put until that's reported b
 test "a hidden rival moves the midpoint, but isn't passed on a third hop" {
   var radio = confirmed_radio([turn_at(2, 700_000)])
   beacon = radio.send_next_beacon()
-  expect radio.next_beacon == 2_050_000
+  expect radio.next_beacon == 2_050_000 and beacon.turn.beacon == 50_000
   expect beacon.overheard == [turn_at(1, 500_000)]
 }
 
