@@ -80,6 +80,19 @@ spec fn Radio.may_send_data_at(self, phase: Phase) -> Bool {
     and every _, neighbor in @neighbors { covers(neighbor.granted else no_slot, phase) }
 }
 
+// Whether a slot holds all the time that a beacon passes over as it moves from `from`, and a guard
+// beyond where it stops.
+spec fn Config.has_room_to_move(self, slot: Slot, from: Phase, move: Int) -> Bool {
+  (move >= 0 or every time in from + move - @guard..from { covers(slot, time) })
+    and (move <= 0
+      or every time in from..from + move + @beacon_length + @guard { covers(slot, time) })
+}
+
+spec fn Config.may_move(self, own: Slot, neighbor: Neighbor, from: Phase, move: Int) -> Bool {
+  @has_room_to_move(own, from, move)
+    and @has_room_to_move(neighbor.granted else no_slot, from, move)
+}
+
 // A radio that only listens until its survey ends.
 pub fn Radio.new(id: RadioId, config: Config, take rng: random.Rng, now: Int) -> Radio {
   claim result.id == id and result.config == config and result.neighbors.is_empty()
@@ -206,6 +219,15 @@ pub fn Radio.act(edit self, now: Int) -> Action {
     :send_beacon(until, _) => until == now + @config.beacon_length
   }
 
+  // Unless it collided or the radio is alone, a beacon moves only within the radio's own slot, and
+  // only in time that every neighbor has reported back.
+  claim if result is :send_beacon(_, _) and not old @has_collided {
+    move = @next_beacon - now - cycle
+    every id, known in old @neighbors {
+      if @neighbors.has(id) { @config.may_move(old @slot, known, phase_of(now), move) }
+    }
+  }
+
   claim if result is :send_data(until) {
     every time in now..until { @may_send_data_at(phase_of(time)) }
   }
@@ -290,6 +312,12 @@ fn Radio.plan_next_turn(edit self, now: Int) {
     @neighbors.get(id) is some(kept) and kept == Neighbor { ..known, granted: kept.granted }
   }
 
+  claim if not old @has_collided {
+    every _, known in old @neighbors {
+      @config.may_move(old @slot, known, phase_of(now), @next_beacon - now - cycle)
+    }
+  }
+
   rivals = @rivals()
   move = @choose_move(phase_of(now), rivals)
   @next_beacon = now + cycle + move
@@ -307,6 +335,9 @@ fn Radio.plan_next_turn(edit self, now: Int) {
 // How much later than a cycle from now the next beacon should be.
 fn Radio.choose_move(edit self, beacon: Phase, rivals: [Turn]) -> Int {
   claim -max_move <= result <= max_move
+  claim if not rivals.is_empty() and not @has_collided {
+    every _, known in @neighbors { @config.may_move(@slot, known, beacon, result) }
+  }
 
   // A radio that hears nobody may be in lockstep with everybody.
   gaps = gaps_around(@id, beacon, rivals) else return @choose_jump(beacon, rivals)

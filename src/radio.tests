@@ -164,6 +164,31 @@ test "a radio with no room jumps if its own beacon collided, and not if it's a b
   expect second_moves((edit radio) => radio.hear(report, 500_000)).size == 20
 }
 
+test "a beacon stops a guard short of either end of its confirmed slot" {
+  // Radio 1's beacon draws radio 0's 100,000 ticks away, but it reports back only 20,000 each way.
+  (rival_beacon, move) = each((300_000, -19_500), (700_000, 17_500))
+  var radio = confirmed_radio()
+  own = Turn { ..unclaimed, slot: Slot { start: 980_000, length: 40_000 } }
+  radio.hear_at(rival_beacon + 200_000, turn_at(1, rival_beacon), [own])
+  _ = radio.send_next_beacon()
+  expect radio.next_beacon == 2 * cycle + move
+}
+
+test "a beacon that collided but has room moves by chance, and stays in its confirmed slot" {
+  var moves = Set<Int>()
+  for seed in 0..200 {
+    var radio = Radio { ..confirmed_radio(), rng: random.new(seed) }
+    own = Turn { ..unclaimed, slot: Slot { start: 996_500, length: 11_000 } }
+    radio.hear_at(600_000, turn_at(1, 500_000), [own])
+    radio.hear_noise(1000, 3000)
+    _ = radio.send_next_beacon()
+    moves.add(radio.next_beacon - 2 * cycle)
+  }
+
+  expect moves.size > 100 and moves.keys().min() == -3000
+  expect moves.all(move => move <= 4000)
+}
+
 test "a radio that hears nobody moves its beacon by chance" {
   var moves = Set<Int>()
   for seed in 0..20 {
