@@ -29,7 +29,17 @@ pub spec fn is_inside(inner: Slot, outer: Slot) -> Bool {
   }
 }
 
-pub fn phase_of(time: Int) -> Phase { time.floor_mod(cycle) }
+// Whether it's the tick just before a slot, or the one just after it.
+pub spec fn borders(slot: Slot, time: Int) -> Bool {
+  phase = time.floor_mod(cycle)
+  phase == (slot.start - 1).floor_mod(cycle) or phase == (slot.start + slot.length).floor_mod(cycle)
+}
+
+pub fn phase_of(time: Int) -> Phase {
+  claim (time - result).floor_mod(cycle) == 0
+
+  time.floor_mod(cycle)
+}
 
 // How long it takes to get from one phase to another, going forward.
 pub fn distance(from: Phase, to: Phase) -> Phase {
@@ -88,6 +98,13 @@ pub fn Slot.within(self, other: Slot, keep: Phase) -> Slot {
   claim is_inside(result, self) and is_inside(result, other)
   claim if covers(self, keep) and covers(other, keep) { covers(result, keep) }
 
+  // It loses no tick: it goes on each way until one of the two ends.
+  claim if covers(result, keep) {
+    every time: Int {
+      if borders(result, time) { borders(self, time) or borders(other, time) }
+    }
+  }
+
   mine = @reach(keep)
   theirs = other.reach(keep)
   Slot.around(keep, Reach {
@@ -101,6 +118,13 @@ pub fn Slot.without(self, other: Slot, keep: Phase) -> Slot {
   claim is_inside(result, self) and are_apart(result, other)
   claim if are_apart(self, other) { result == self }
   claim if covers(self, keep) and not covers(other, keep) { covers(result, keep) }
+
+  // It loses no tick: it goes on each way until it ends or meets `other`.
+  claim if covers(result, keep) {
+    every time: Int {
+      if borders(result, time) { borders(self, time) or covers(other, time) }
+    }
+  }
 
   if @overlaps(other) { @within(other.complement(), keep) } else { self }
 }

@@ -2,7 +2,7 @@
 // within two hops, since the two would collide at one of themselves or at a neighbor that they
 // share.
 import ./slots {
-  Length, Phase, Reach, Slot, are_apart, covers, cycle, distance, is_inside, phase_of,
+  Length, Phase, Reach, Slot, are_apart, borders, covers, cycle, distance, is_inside, phase_of,
 }
 
 pub type RadioId = Size
@@ -72,22 +72,59 @@ fn lead_in(gap: Length, beacon_length: Length) -> Length { max(gap - beacon_leng
 
 // The slot that reaches halfway to the beacons on each side.
 pub fn Gaps.fair_slot(self, beacon: Phase, beacon_length: Length) -> Slot {
+  // It has the whole beacon, if the next one leaves room for that.
+  claim every time in beacon..beacon + min(beacon_length, @after) { covers(result, time) }
+
+  // The free time on each side is split in half, to within a tick.
+  claim if @before >= beacon_length and @after >= beacon_length {
+    (2 * result.length - @before - @after).abs() <= 1
+  }
+
   Slot.around(beacon, Reach {
     before: lead_in(@before, beacon_length),
     after: @after - lead_in(@after, beacon_length),
   })
 }
 
+// Two radios whose beacons are next to each other, and that agree on the gap between them, share it
+// exactly: the later one's slot starts at the tick where the earlier one's ends.
+pub proof fn fair_slots_meet(earlier: Gaps, later: Gaps, beacon: Phase, beacon_length: Length) {
+  require earlier.after == later.before
+  require earlier.before + earlier.after <= cycle, later.before + later.after <= cycle
+
+  spec first = earlier.fair_slot(beacon, beacon_length)
+  spec second = later.fair_slot(phase_of(beacon + earlier.after), beacon_length)
+  claim second.start == (first.start + first.length).floor_mod(cycle)
+}
+
 pub spec fn is_clear_of(slot: Slot, rivals: [Turn]) -> Bool {
   every rival in rivals { are_apart(slot, rival.slot) }
+}
+
+spec fn is_taken(rivals: [Turn], time: Int) -> Bool {
+  any rival in rivals { covers(rival.slot, time) }
+}
+
+// If the beacon's tick is free, the slot goes on each way until `wanted` ends or a rival's begins.
+pub spec fn keeps_all_it_can(slot: Slot, wanted: Slot, beacon: Phase, rivals: [Turn]) -> Bool {
+  if not covers(wanted, beacon) or is_taken(rivals, beacon) { return true }
+  covers(slot, beacon) and every time: Int {
+    if borders(slot, time) { borders(wanted, time) or is_taken(rivals, time) }
+  }
 }
 
 // What's left of `wanted` around the beacon, once every rival's slot is taken out.
 pub fn give_way(wanted: Slot, beacon: Phase, rivals: [Turn]) -> Slot {
   claim is_inside(result, wanted) and is_clear_of(result, rivals)
   claim if is_clear_of(wanted, rivals) { result == wanted }
+  claim keeps_all_it_can(result, wanted, beacon, rivals)
 
   var slot = wanted
-  for rival in rivals { slot = slot.without(rival.slot, beacon) }
+  for rival in rivals {
+    invariant keeps_all_it_can(slot, wanted, beacon, rivals)
+
+    slot = slot.without(rival.slot, beacon)
+  }
+
   slot
 }
