@@ -4,7 +4,7 @@ import random
 import ./slots {
   Length, Phase, Slot, are_apart, covers, cycle, distance, is_inside, no_slot, phase_of,
 }
-import ./turns { RadioId, Turn, gaps_around, give_way, is_clear_of }
+import ./turns { RadioId, Turn, gaps_around, give_way, is_clear_of, keeps_all_it_can }
 
 // A beacon has to be short enough to move around in.
 pub type BeaconLength = Int where 1 <= it <= cycle / 20
@@ -93,6 +93,8 @@ spec fn Config.may_move(self, own: Slot, neighbor: Neighbor, from: Phase, move: 
     and @has_room_to_move(neighbor.granted else no_slot, from, move)
 }
 
+spec fn Radio.is_calm(self) -> Bool { not @has_collided and @noise.is_empty() }
+
 // A radio that only listens until its survey ends.
 pub fn Radio.new(id: RadioId, config: Config, take rng: random.Rng, now: Int) -> Radio {
   claim result.id == id and result.config == config and result.neighbors.is_empty()
@@ -128,6 +130,14 @@ pub fn Radio.hear(edit self, beacon: Beacon, began_at: Int) {
       turn.radio == @id or heard.overheard.has(turn.shifted(phase_of(began_at)))
     }
 
+  // It learns of no turn that wasn't reported, and never takes its own for a rival's.
+  claim if @neighbors.get(sender) is some(heard) {
+    every known in heard.overheard {
+      known.radio != @id
+        and any turn in beacon.overheard { known == turn.shifted(phase_of(began_at)) }
+    }
+  }
+
   // Only a report of this radio's own turn grants it anything.
   claim if @neighbors.get(sender) is some(heard) and heard.granted is some(granted) {
     any turn in beacon.overheard {
@@ -141,6 +151,9 @@ pub fn Radio.hear(edit self, beacon: Beacon, began_at: Int) {
 
   claim @next_beacon == old @next_beacon and @has_place == old @has_place
   claim is_inside(@slot, old @slot)
+  claim if @neighbors.get(sender) is some(heard) and respects(old @slot, heard) {
+    @slot == old @slot
+  }
 
   origin = phase_of(began_at)
   turn = beacon.turn.shifted(origin)
@@ -182,14 +195,22 @@ pub fn Radio.act(edit self, now: Int) -> Action {
   }
 
   // A neighbor is forgotten at the first beacon after its silence outlasts the radio's patience,
-  // and no sooner. Only hearing adds a neighbor, or changes what one said.
+  // and no sooner.
   claim every id, known in old @neighbors {
     @neighbors.has(id)
       == (result is not :send_beacon(_, _) or now - known.heard_at <= @config.patience * cycle)
   }
 
+  // Only hearing adds a neighbor, changes what one said, or adds to what it has reported back.
   claim every id, kept in @neighbors {
-    (old @neighbors).get(id) is some(known) and kept == Neighbor { ..known, granted: kept.granted }
+    (old @neighbors).get(id) is some(known)
+      and kept == Neighbor { ..known, granted: kept.granted }
+      and is_inside(kept.granted else no_slot, known.granted else no_slot)
+  }
+
+  // Time that a beacon leaves out of the slot has to be reported back again before it's used.
+  claim if result is :send_beacon(_, _) {
+    every _, kept in @neighbors { is_inside(kept.granted else no_slot, @slot) }
   }
 
   claim if now < @survey_ends and old @slot.length == 0 { @slot.length == 0 }
@@ -287,6 +308,10 @@ fn Radio.rivals(self) -> List<Turn> {
     result.has(neighbor.turn) and every turn in neighbor.overheard { result.has(turn) }
   }
 
+  claim every turn in result {
+    any _, neighbor in @neighbors { turn == neighbor.turn or neighbor.overheard.has(turn) }
+  }
+
   var rivals = List<Turn>()
   for _, neighbor in @neighbors {
     rivals.push(neighbor.turn)
@@ -309,7 +334,23 @@ fn Radio.plan_next_turn(edit self, now: Int) {
   claim if now < @survey_ends { @slot.length == 0 }
   claim every id, _ in @neighbors { (old @neighbors).has(id) }
   claim every id, known in old @neighbors {
-    @neighbors.get(id) is some(kept) and kept == Neighbor { ..known, granted: kept.granted }
+    @neighbors.get(id) is some(kept)
+      and kept == Neighbor { ..known, granted: kept.granted }
+      and is_inside(kept.granted else no_slot, known.granted else no_slot)
+      and is_inside(kept.granted else no_slot, @slot)
+  }
+
+  // After its survey, a radio with a rival claims all of its fair slot that it can, and no more.
+  spec known_rivals = (old self).rivals()
+  claim if now >= @survey_ends
+      and gaps_around(@id, phase_of(@next_beacon), known_rivals) is some(gaps) {
+    share = gaps.fair_slot(phase_of(@next_beacon), @config.beacon_length)
+    is_inside(@slot, share) and keeps_all_it_can(@slot, share, phase_of(@next_beacon), known_rivals)
+  }
+
+  // With no noise, the beacon moves only the way that it's nudged, and no farther.
+  claim if (old self).is_calm() and gaps_around(@id, phase_of(now), known_rivals) is some(gaps) {
+    min(gaps.nudge(), 0) <= @next_beacon - now - cycle <= max(gaps.nudge(), 0)
   }
 
   claim if not old @has_collided {
@@ -327,6 +368,7 @@ fn Radio.plan_next_turn(edit self, now: Int) {
   fair = gaps_around(@id, beacon, rivals)?.fair_slot(beacon, @config.beacon_length) else no_slot
   @slot = if now < @survey_ends { no_slot } else { give_way(fair, beacon, rivals) }
   prove is_clear_of(@slot, rivals)  // And `rivals` has every turn that the radio knows of.
+  prove every _, neighbor in @neighbors { respects(@slot, neighbor) }
 
   // Time that's given up now may go to a rival, so having it back takes a new report.
   for _, edit neighbor in @neighbors { neighbor.granted = neighbor.granted?.within(@slot, beacon) }
@@ -337,6 +379,10 @@ fn Radio.choose_move(edit self, beacon: Phase, rivals: [Turn]) -> Int {
   claim -max_move <= result <= max_move
   claim if not rivals.is_empty() and not @has_collided {
     every _, known in @neighbors { @config.may_move(@slot, known, beacon, result) }
+  }
+
+  claim if @is_calm() and gaps_around(@id, beacon, rivals) is some(around) {
+    min(around.nudge(), 0) <= result <= max(around.nudge(), 0)
   }
 
   // A radio that hears nobody may be in lockstep with everybody.
