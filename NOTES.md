@@ -27,6 +27,8 @@
 - Losses take only beacons, independently for each listener. A lost beacon is silence and not noise,
   though it still collides with other transmissions.
 - A radio can't receive while it sends, and any overlap spoils both transmissions, however short it is.
+- A radio is deaf during its own beacon. It notices spoiled data if any of it falls outside that beacon,
+  and a spoiled beacon only if that outlasts its own. It takes all of what it notices for noise.
 - A collision is counted once for each transmission that's spoiled, at however many neighbors. A
   neighbor that was off for any part of the transmission doesn't count.
 - A burst of data that collided anywhere adds nothing to airtime. Beacons and guards aren't airtime.

@@ -36,7 +36,7 @@ type Node {
   wakes: Time,
   leaves: Time?,
   sending: Sending? = none,
-  last_beacon_end: Int = 0,
+  last_beacon: Transmission? = none,
 }
 
 data Sending { transmission: Transmission, beacon: Beacon? }
@@ -146,7 +146,7 @@ fn Network.begin(edit self, sender: RadioId, start: Int, end: Int, take beacon: 
   kind: Kind = if beacon is none { :data } else { :beacon }
   transmission = Transmission { sender, kind, start, end }
   @air.begin(transmission)
-  if kind is :beacon { @nodes[sender].last_beacon_end = end }
+  if kind is :beacon { @nodes[sender].last_beacon = transmission }
   @nodes[sender].sending = Sending { transmission, beacon }
   @events.push(Event { time: end, stage: :finish, radio: sender }, is_earlier)
 }
@@ -183,7 +183,15 @@ fn Node.is_on_throughout(self, sent: Transmission) -> Bool {
 
 // A radio samples the channel between its data frames, but is deaf during its own beacon.
 fn Node.can_sense(self, sent: Transmission) -> Bool {
-  sent.kind is :data or @last_beacon_end < sent.end
+  // What begins and ends within that beacon is never sensed, and what outlasts it always is.
+  claim if @last_beacon is some(own) and own.start <= sent.start and sent.end <= own.end {
+    not result
+  }
+
+  claim if @last_beacon is none or @last_beacon is some(own) and own.end < sent.end { result }
+
+  own = @last_beacon else return true
+  own.end < sent.end or (sent.kind is :data and sent.start < own.start)
 }
 
 fn Network.is_missed(edit self, listener: RadioId, sent: Transmission) -> Bool {

@@ -1,3 +1,6 @@
+import ./slots { no_slot }
+import ./turns { Turn }
+
 fn run(layout_text: Str, setup: Setup) -> List<Outcome> {
   var network = Network.new(layouts.parse(layout_text), setup), outcomes = List<Outcome>()
   while network.next_outcome() is some(outcome) { outcomes.push(outcome) }
@@ -76,6 +79,29 @@ test "a seed repeats its run, and another seed doesn't" {
   setup = Setup { cycles: 20, loss: 20.0, max_drift: 100 }
   expect run(layout, setup) == run(layout, setup)
   expect run(layout, setup) != run(layout, Setup { ..setup, seed: 2 })
+}
+
+// Whether radio a notices b's transmission, which its own beacon from 10,000 to 12,000 spoils.
+fn is_noticed(kind: Kind, start: Int, end: Int) -> Bool {
+  layout = layouts.parse("radio a b start=eager\nlink a b") catch _ { panic("it's valid") }
+  var network = Network.new(layout, Setup { cycles: 1 })
+  blank = Beacon { turn: Turn { radio: 0, beacon: 0, slot: no_slot }, overheard: [] }
+  network.begin(0, 10_000, 12_000, blank)
+  network.begin(1, start, end, if kind is :beacon { blank } else { none })
+  expect network.finish(1).collision is not none
+  edit listener = network.nodes[0].radio
+  :send_beacon(_, beacon) = listener.act(listener.next_beacon) else panic("a beacon was due")
+  not beacon.noise.is_empty()
+}
+
+test is_noticed {
+  :beacon, 10_000, 12_000 => false
+  :beacon, 9000, 11_000   => false
+  :beacon, 10_001, 12_001 => true
+  :data, 10_000, 12_000   => false
+  :data, 10_500, 10_600   => false
+  :data, 9999, 12_000     => true
+  :data, 10_000, 12_001   => true
 }
 
 type Small = Int where 0 <= it < 8
