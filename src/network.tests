@@ -1,10 +1,11 @@
+import ./layouts { Miss }
+import ./plain_network
+import ./samples { any_busy_layout, any_setup, outcomes_of }
 import ./slots { no_slot }
 import ./turns { Turn }
 
 fn run(layout_text: Str, setup: Setup) -> List<Outcome> {
-  var network = Network.new(layouts.parse(layout_text), setup), outcomes = List<Outcome>()
-  while network.next_outcome() is some(outcome) { outcomes.push(outcome) }
-  outcomes
+  outcomes_of(layouts.parse(layout_text), setup)
 }
 
 fn collisions_since(outcomes: [Outcome], first_cycle: Int) -> Int {
@@ -198,4 +199,51 @@ test "the collisions are those that a search of the whole run finds" (
     )
     expect if collision is some(found) { victims.has(found.listener) } else { victims.is_empty() }
   }
+}
+
+// The plain simulator's run, with the clocks and the chances that the real one would draw.
+fn plain_outcomes_of(layout: Layout, setup: Setup) -> List<Outcome> {
+  config = Config {
+    beacon_length: setup.beacon_length,
+    guard: setup.guard else panic("the test gives a guard"),
+    patience: setup.patience,
+  }
+
+  clocks = Network.new(layout, setup).nodes.map(node => node.clock)
+  radios = List.filled_by(clocks.size, id => {
+    rng = random.stream(setup.seed, id + 1)
+    now = clocks[id].reading(layout.stations[id].wakes)
+    if layout.stations[id].is_eager {
+      Radio.eager(id, config, rng, now)
+    } else {
+      Radio.new(id, config, rng, now)
+    }
+  })
+
+  plain_network.run(layout, setup.cycles, clocks, radios)
+}
+
+test "a run is the same as a plain simulator's, as radios come, go and miss beacons" (seed: u32) {
+  var rng = random.new(seed)
+  layout = any_busy_layout(edit rng, 16)
+  setup = any_setup(edit rng, 16)
+  expect outcomes_of(layout, setup) == plain_outcomes_of(layout, setup)
+}
+
+test "so is a run in which a radio leaves, or a miss is due, at the very edge of a beacon" {
+  var layout = layouts.parse("radio a c start=eager\nradio b\nchain a b c")
+  setup = Setup { cycles: 12, guard: 4 }
+  beacons = outcomes_of(layout, setup)
+    .filter(each => { each.sent.sender == 0 and each.sent.kind is :beacon })
+
+  expect beacons[0].collision is not none and beacons[8].collision is none
+  beacon = beacons[each(0, 8)].sent
+  time = max(each(beacon.start, beacon.end) + each(-1, 0, 1), 1)
+  match each("sender leaves", "listener leaves", "miss") {
+    "sender leaves" => layout.stations[0].leaves = time
+    "listener leaves" => layout.stations[2].leaves = time
+    else => layout.misses.push(Miss { listener: 2, sender: 0, at: time })
+  }
+
+  expect outcomes_of(layout, setup) == plain_outcomes_of(layout, setup)
 }

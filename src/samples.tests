@@ -1,0 +1,60 @@
+// Generated layouts, and runs of them, for the tests of several modules.
+import random
+import ./layouts { Layout, Link, Miss, Station }
+import ./network { Network, Outcome, Setup }
+import ./slots { cycle }
+
+pub fn outcomes_of(layout: Layout, setup: Setup) -> List<Outcome> {
+  var network = Network.new(layout, setup), outcomes = List<Outcome>()
+  while network.next_outcome() is some(outcome) { outcomes.push(outcome) }
+  outcomes
+}
+
+// Radios that all wake at 0, linked as sparsely or as densely as chance has it. The first two are
+// always linked.
+pub fn any_links(edit rng: random.Rng, size: Int) -> Layout {
+  var layout = Layout {}
+  density = rng.float()
+  for id in 0..size {
+    layout.stations.push(Station { name: "r{id}", is_eager: rng.chance(0.5) })
+    for other in 0..id {
+      if id == 1 or rng.chance(density) { layout.links[(other, id)] = Link {} }
+    }
+  }
+
+  layout
+}
+
+// Radios that come and go at any tick, some after the run's end, with dead links and missed
+// beacons.
+pub fn any_busy_layout(edit rng: random.Rng, cycles: Int) -> Layout {
+  var layout = any_links(edit rng, rng.between(2, 6))
+  for edit station in layout.stations {
+    if rng.chance(0.4) { station.wakes = rng.below((cycles + 2) * cycle) }
+    if rng.chance(0.4) {
+      station.leaves = station.wakes + rng.between(1, cycles * cycle)
+    }
+  }
+
+  for (a, b) in layout.links.keys() {
+    if rng.chance(0.1) { layout.links[(a, b)] = Link { loss: 100.0 } }
+    for _ in 0..rng.below(4) {
+      (listener, sender) = if rng.chance(0.5) { (a, b) } else { (b, a) }
+      layout.misses.push(Miss { listener, sender, at: rng.below(cycles * cycle) })
+    }
+  }
+
+  layout
+}
+
+// Long beacons, bad clocks and small guards make every kind of collision common.
+pub fn any_setup(edit rng: random.Rng, cycles: Int) -> Setup {
+  Setup {
+    cycles,
+    seed: rng.below(1_000_000),
+    max_drift: [0, 5, 10_000][rng.below(3)],
+    beacon_length: [1, 2000, 50_000][rng.below(3)],
+    guard: [0, 4, 1000][rng.below(3)],
+    patience: rng.between(3, 6),
+  }
+}
