@@ -63,6 +63,58 @@ test "a newcomer joins two networks whose data drowns each other out" {
   for id in 0..5 { expect data_in(outcomes, id, 59) > cycle / 6 }
 }
 
+test "a radio that leaves stops its data at once, but finishes its beacon" {
+  layout = "radio a b\nlink a b"
+  setup = Setup { cycles: 20 }
+  kind = each(Kind.all)
+  cut = run(layout, setup).map(each => each.sent).last_where(sent => {
+    sent.sender == 0 and sent.kind == kind and sent.end < 18 * cycle
+  }) else panic("a sends both kinds")
+
+  var leaving = layouts.parse(layout)
+  leaving.stations[0].leaves = cut.start + 1000
+  last = outcomes_of(leaving, setup).last_where(each => each.sent.sender == 0)?.sent
+  expect last == if kind is :beacon { cut } else { Transmission { ..cut, end: cut.start + 1000 } }
+}
+
+test "radios don't collide at a neighbor that has left" {
+  // Once they've forgotten b, a and c have no reason to keep apart.
+  layout = "radio w a c z\nradio b leaves=20\nchain w a b c z"
+  outcomes = run(layout, Setup { cycles: 60 })
+  data = outcomes.map(each => each.sent).filter(sent => sent.kind is :data)
+  expect data.any(a => {
+    a.sender == 1 and data.any(c => c.sender == 2 and a.start < c.end and c.start < a.end)
+  })
+
+  expect collisions_since(outcomes, 15) == 0
+}
+
+test "the time of a radio that left is kept for as long as patience says, and then used" {
+  patience: Patience = each(3, 8, 20)
+  outcomes = run("radio a b\nradio c leaves=40\nlink a b c", Setup { cycles: 80, patience })
+  for number in 39..39 + patience {
+    expect has_share(outcomes, 0, number, 3) and has_share(outcomes, 1, number, 3)
+  }
+
+  // Each has to forget c, hear that the other has, and have its new claim reported back.
+  expect data_in(outcomes, 0, 44 + patience) + data_in(outcomes, 1, 44 + patience) > 4 * cycle / 5
+}
+
+test "each miss line takes one beacon, in order of time" {
+  (times, missed): (List<Int>, List<Int>) = each(
+    ([12, 15], [12, 15]),
+    ([15, 12], [12, 15]),
+    ([15, 18, 12], [12, 15, 18]),
+    ([12, 12], [12, 13]),
+  )
+  misses = times.map(at => "miss a b at={at}").join("\n")
+  outcomes = run("radio a b\nlink a b\n{misses}", Setup { cycles: 20 })
+  expect outcomes
+      .filter(each => each.missed_by > 0)
+      .map(each => { (Int(each.sent.sender), each.sent.start / cycle) })
+    == missed.map(number => (1, number))
+}
+
 test "a radio that's alone sends beacons and no data" {
   outcomes = run("radio a", Setup { cycles: 10 })
   expect outcomes.size >= 7 and outcomes.all(each => each.sent.kind is :beacon)
