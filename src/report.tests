@@ -1,6 +1,8 @@
+import random
 import ./air { Kind }
 import ./layouts
 import ./network { Setup }
+import ./samples { any_busy_layout, any_setup, outcomes_of }
 
 fn sample_network() -> Network {
   layout = layouts.parse("radio a drift=-3\nradio b wakes=2\nradio c wakes=9\nchain a b c")
@@ -60,4 +62,96 @@ test "the timeline ends with the last cycle, and counts collisions in cycles tha
         3  |====                                                           b|
 
     """
+}
+
+// The lines of the report's section whose title starts this way, without the title.
+fn section(printed: Str, title: Str) -> List<Text> {
+  found = printed.split_text("\n\n").first_where(each => each.starts_with(title))
+    else panic("the report has no such section")
+  found.lines()[1..].map(line => "{line}")
+}
+
+fn ticks_between(bursts: [Transmission], from: Int, to: Int) -> Int {
+  bursts.sum(burst => burst.end.clamp(from, to) - burst.start.clamp(from, to))
+}
+
+// Whether a text such as 12.5% is part / whole, to the nearest tenth of a percent.
+fn is_share(shown: Str, part: Int, whole: Int) -> Bool {
+  tenths = shown.strip_suffix("%")?.replace(".", "").to_int() else return false
+  2 * (tenths * whole - 1000 * part).abs() <= whole
+}
+
+test "the printed airtime is what a whole run's transmissions add up to" (seed: u32) {
+  var rng = random.new(seed)
+  layout = any_busy_layout(edit rng, 16)
+  setup = any_setup(edit rng, 16)
+  network = Network.new(layout, setup)
+  rows = section(run(network, Style {}), "Share of airtime")[1..]
+  expect rows.size == layout.stations.size
+  outcomes = outcomes_of(layout, setup)
+  for id, station in layout.stations {
+    own = outcomes.filter(each => each.sent.sender == id)
+
+    // No tick can be counted twice.
+    for i in 1..own.size { expect own[i - 1].sent.end <= own[i].sent.start }
+    intact =
+      own.filter(each => each.sent.kind is :data and each.collision is none).map(each => each.sent)
+    cells = rows[id].replace("never on", "never").words().map(word => "{word}")
+    expect cells[..2] == [station.name, "{network.drift_of(id)}"]
+    expect is_share(cells[2], ticks_between(intact, 15 * cycle, 16 * cycle), cycle)
+    off_at = min(station.leaves else Int.max_value(), 16 * cycle)
+    if station.wakes < off_at {
+      expect is_share(
+        cells[3],
+        ticks_between(intact, station.wakes, off_at),
+        off_at - station.wakes,
+      )
+    } else {
+      expect cells[3] == "never" and own.is_empty()
+    }
+
+    expect cells[4..] == [
+      "{own.count(each => each.sent.kind is :beacon)}",
+      "{own.sum(each => each.missed_by)}",
+      "{own.count(each => each.collision is not none)}",
+    ]
+  }
+}
+
+test "the printed collisions are a whole run's, in order, and the timeline counts each once" (
+  seed: u32,
+) {
+  var rng = random.new(seed)
+  layout = any_busy_layout(edit rng, 16)
+  setup = any_setup(edit rng, 16)
+  style = Style { lists_every_collision: true, cycles_per_row: rng.between(1, 17) }
+  printed = run(Network.new(layout, setup), style)
+  var lines = List<Text>(), last_cycle = 0
+  for outcome in outcomes_of(layout, setup).sorted_by(each => each.sent.start) {
+    Collision { listener, culprit } = outcome.collision else continue
+    sent = outcome.sent
+    last_cycle = sent.start / cycle
+    lines.push(
+      "  {(F64(sent.start) / 1e6).to_fixed(6)}  r{sent.sender}'s {sent.kind.name}"
+        + " was lost at r{listener} to r{culprit.sender}'s {culprit.kind.name}"
+    )
+  }
+
+  title = if lines.is_empty() {
+    "none"
+  } else {
+    "{lines.size} lost, the last in cycle {last_cycle}"
+  }
+
+  expect printed.lines().has("Collisions: {title}")
+  expect section(printed, "Collisions") == lines
+  lost = section(printed, "Turns").filter_map(row => row.cut_last('|').1?.trim().to_int())
+  expect lost.sum() == lines.size
+}
+
+test "a radio that leaves is judged only on the time that it was on" {
+  network = Network.new(layouts.parse("radio a wakes=1 leaves=3"), Setup { cycles: 10 })
+  var report = Report.new(network, Style {})
+  report.add(Outcome { sent: sent_by(0, :data, 2_000_000, 2_500_000) })
+  expect report.airtime_table(network).lines()[2].words().list()[2..4] == ["0.0%", "25.0%"]
 }
