@@ -1,7 +1,7 @@
-import ./layouts { Miss }
+import ./layouts { Link, Miss }
 import ./plain_network
-import ./samples { any_busy_layout, any_setup, outcomes_of }
-import ./slots { no_slot }
+import ./samples { any_busy_layout, any_links, any_setup, outcomes_of }
+import ./slots { Slot, no_slot, phase_of }
 import ./turns { Turn }
 
 fn run(layout_text: Str, setup: Setup) -> List<Outcome> {
@@ -209,6 +209,103 @@ test "one missed beacon causes no collision while the turns are still moving" {
       expect collisions_since(outcomes, 6) == 0
     }
   }
+}
+
+// The slot that one beacon claimed, in true time.
+data Claim { sent: Transmission, has_collided: Bool, slot: Slot }
+
+fn claims_of(layout: Layout, setup: Setup) -> List<Claim> {
+  var network = Network.new(layout, setup), claims = List<Claim>()
+  while network.next_outcome() is some(outcome) {
+    sent = outcome.sent
+    if sent.kind is :data { continue }
+    node = network.nodes[sent.sender]
+    slot = node.radio.slot.shifted(phase_of(sent.start - node.clock.reading(sent.start)))
+    claims.push(Claim { sent, has_collided: outcome.collision is not none, slot })
+  }
+
+  claims
+}
+
+// A radio that missed one of a neighbor's last two beacons heard the other, so it has to keep clear
+// of one of them, however lately either radio woke. Drift may take up to `guard`.
+fn expect_no_time_taken(layout: Layout, claims: [Claim], guard: Length) {
+  var earlier = layout.stations.map(_ => List<Claim>())
+  for new in claims {
+    for id, station in layout.stations {
+      is_on = new.sent.start < (station.leaves else Int.max_value())
+      if not is_on or not layout.links.has(pair(id, new.sent.sender)) { continue }
+      [a, b] = earlier[id].last_items(2) else continue
+      if a.has_collided or b.has_collided { continue }
+      expect not [a, b].all(held => held.slot.trimmed(guard).overlaps(new.slot))
+    }
+
+    earlier[new.sent.sender].push(new)
+  }
+}
+
+// A newcomer's beacons can land on data, and it can hear two radios that never were rivals. But
+// data never meets a neighbor's data, nor a rival's at a radio that was there from the start.
+fn expect_no_data_meets(layout: Layout, outcomes: [Outcome]) {
+  lost = outcomes
+    .filter(each => each.sent.kind is :data and each.collision is not none)
+    .map(each => each.sent)
+  for a in lost {
+    for b in lost.filter(b => a.sender < b.sender and a.start < b.end and b.start < a.end) {
+      expect not layout.links.has((a.sender, b.sender))
+      for id, station in layout.stations {
+        is_shared = layout.links.has(pair(id, a.sender)) and layout.links.has(pair(id, b.sender))
+        if is_shared and station.wakes == 0 {
+          expect (station.leaves else Int.max_value()) < max(a.end, b.end)
+        }
+      }
+    }
+  }
+}
+
+test "one missed beacon takes nobody's time, in any layout, as radios join and leave" (seed: u32) {
+  var rng = random.new(seed)
+  size = rng.between(4, 7)
+  var layout = any_links(edit rng, size)
+  (leaver, newcomer) = (size - 2, size - 1)
+  for id in [leaver, newcomer] { layout.links[(rng.below(id), id)] = Link {} }
+  layout.stations[leaver].leaves = rng.between(26 * cycle, 38 * cycle)
+  has_newcomer = rng.chance(0.7)
+  if has_newcomer {
+    layout.stations[newcomer].wakes = rng.between(30 * cycle, 34 * cycle)
+  }
+
+  setup = Setup { cycles: 60, seed, max_drift: 100, patience: 3 }
+  guard = Network.new(layout, setup).config.guard
+  var missed = 0
+  for (a, b) in layout.links.keys() {
+    for (listener, sender) in [(a, b), (b, a)] {
+      layout.misses = [Miss { listener, sender, at: rng.between(25 * cycle, 42 * cycle) }]
+      expect_no_time_taken(layout, claims_of(layout, setup), guard)
+      outcomes = outcomes_of(layout, setup).filter(each => each.sent.start >= 25 * cycle)
+      missed += outcomes.sum(each => each.missed_by)
+      expect_no_data_meets(layout, outcomes)
+      expect collisions_since(outcomes, if has_newcomer { 55 } else { 25 }) == 0
+      if a != leaver and b != leaver {
+        expect data_in(outcomes, a, 59) > cycle / 50 and data_in(outcomes, b, 59) > cycle / 50
+      }
+    }
+  }
+
+  expect missed >= 2
+}
+
+test "a newcomer that misses any one beacon leaves its neighbor's time alone" {
+  start = each("eager", "listening")
+  wakes = each("20", "20.25", "20.5", "20.75")
+  miss = "miss {each("new a", "a new", "new b", "b new")} at={each(20..27)}"
+  layout = layouts.parse("radio a b\nradio new wakes={wakes} start={start}\nlink a b new\n{miss}")
+  setup = Setup { cycles: 50, patience: 3 }
+  expect_no_time_taken(layout, claims_of(layout, setup), 0)
+  outcomes = outcomes_of(layout, setup)
+  expect outcomes.sum(each => each.missed_by) == 1
+  expect_no_data_meets(layout, outcomes)
+  for id in 0..3 { expect has_share(outcomes, id, 49, 3) }
 }
 
 test "a guard that's too small for the drift shows up as collisions" {
