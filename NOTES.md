@@ -40,4 +40,5 @@
 - A radio that leaves stops its data at once, finishes a beacon that it has begun, and says no goodbye.
 - Beacons are drawn with the radios' initials if those all differ, and otherwise with a to z and A to Z
   in layout order, repeating.
+- The default guard is (2 × patience + 4) × the worst drift, plus 4 ticks, and at most a cycle.
 - A run is at most a billion cycles, and a clock is off by at most 1%.

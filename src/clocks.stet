@@ -28,6 +28,12 @@ pub fn DriftingClock.time_of(self, reading: Int) -> Int {
 expect DriftingClock { first_reading: 7, drift: 50 }.reading(2 * cycle) == 2_000_107
 expect DriftingClock { first_reading: 7, drift: -50 }.time_of(1_999_907) == 2 * cycle
 
+// An alarm goes off at the first tick that the clock allows.
+pub proof fn alarms_are_on_time(clock: DriftingClock, alarm: Int) {
+  require clock.first_reading < alarm < 1 << 62  // The longest run ends before 2^50.
+  claim clock.reading(clock.time_of(alarm) - 1) < alarm <= clock.reading(clock.time_of(alarm))
+}
+
 test "an alarm goes off at the first tick that the clock allows" (
   clock: DriftingClock,
   elapsed: u32,

@@ -314,6 +314,35 @@ test "a guard that's too small for the drift shows up as collisions" {
   expect collisions_since(run(layout, Setup { cycles: 40, guard: 0 }), 10) > 0
 }
 
+test "the default guard covers bad clocks through long runs of missed beacons" {
+  patience: Patience = each(3, 8, 20)
+  drift = each(1, 50, 1000)
+  var layout = "radio a drift={drift}\nradio b\nradio c drift=-{drift}\nchain a b c\n"
+
+  // b stops hearing a, and then, as its news of a is about to run out, a and c stop hearing b.
+  layout.add("miss b a at=30\n".repeat(patience - 2))
+  layout.add("miss a b at={28 + patience}\nmiss c b at={28 + patience}\n".repeat(patience - 2))
+  setup = Setup { cycles: 80, patience, seed: each(0..4) }
+  expect collisions_since(run(layout, setup), 15) == 0
+  expect Network.new(layouts.parse(layout), setup).config.guard == drift * (2 * patience + 4) + 4
+}
+
+test "each radio has its own clock, with the drift that it's given or any within the limit" {
+  names = List.filled_by(100, id => "r{id}").join(" ")
+  network =
+    Network.new(layouts.parse("radio a drift=-7\nradio {names}"), Setup { cycles: 1, max_drift: 2 })
+  expect network.drift_of(0) == -7
+  expect Set.of(network.nodes[1..].map(node => Int(node.clock.drift))) == Set.of([-2, -1, 0, 1, 2])
+  expect Set.of(network.nodes.map(node => node.clock.first_reading * 10 / cycle)).size == 10
+}
+
+test "a link's own loss holds even when it's 0" {
+  outcomes = run("radio a b c d\nlink a b\nlink c d loss=0", Setup { cycles: 20, loss: 100.0 })
+  beacons = outcomes.filter(each => each.sent.kind is :beacon and each.collision is none)
+  expect beacons.size > 60
+  expect beacons.all(each => each.missed_by == if each.sent.sender < 2 { 1 } else { 0 })
+}
+
 test "hidden rivals never collide over freed time, even when most beacons are lost" {
   layout = "radio a b c d\nradio gone leaves=40\nchain a b c d\nlink gone b c"
   outcomes = run(layout, Setup { cycles: 200, loss: 60.0, patience: 40, seed: each(0..10) })
