@@ -149,6 +149,15 @@ pub fn Radio.hear(edit self, beacon: Beacon, began_at: Int) {
     other == sender or @neighbors.get(other) == (old @neighbors).get(other)
   }
 
+  // Reported noise pauses data, and is a collision only if it met this radio's last beacon.
+  claim @noise == old @noise
+  claim @paused_until
+    == if beacon.noise.is_empty() { old @paused_until } else { began_at + 3 * cycle / 2 }
+  claim @has_collided
+    == (old @has_collided or any noise in beacon.noise {
+      not are_apart(noise.shifted(phase_of(began_at)), @last_beacon)
+    })
+
   claim @next_beacon == old @next_beacon and @has_place == old @has_place
   claim is_inside(@slot, old @slot)
   claim if @neighbors.get(sender) is some(heard) and respects(old @slot, heard) {
@@ -177,6 +186,11 @@ pub fn Radio.hear(edit self, beacon: Beacon, began_at: Int) {
 pub fn Radio.hear_noise(edit self, began_at: Int, ended_at: Int) {
   require began_at <= ended_at
   claim identical(self, Radio { ..old self, noise: @noise, has_collided: @has_collided })
+
+  // All of it is added to the earlier noise, and it's a collision if it met the last beacon.
+  spec heard = Slot { start: phase_of(began_at), length: min(ended_at - began_at, cycle) }
+  claim @noise == old @noise + [heard]
+  claim @has_collided == (old @has_collided or not are_apart(heard, @last_beacon))
 
   noise = Slot { start: phase_of(began_at), length: min(ended_at - began_at, cycle) }
   @noise.push(noise)
@@ -229,6 +243,13 @@ pub fn Radio.act(edit self, now: Int) -> Action {
     beacon.overheard.size == @neighbors.size
       and every _, known in @neighbors { beacon.overheard.has(known.turn.shifted(phase_of(-now))) }
   }
+
+  // Noise is reported once, and a collision excuses only one move. No data goes out in a pause.
+  claim if result is :send_beacon(_, beacon) {
+    beacon.noise == (old @noise).map(noise => noise.shifted(phase_of(-now))) and @is_calm()
+  }
+
+  claim if result is :send_data(_) { now >= @paused_until }
 
   // The radio keeps the time that it announced. Nothing changes before then, no action runs past
   // it, and then the beacon goes out.

@@ -109,6 +109,19 @@ test "a newcomer listens first, and then starts in the middle half of a gap" (se
   expect radio.act(3 * cycle) is :listen(first_beacon) and 3_250_000 <= first_beacon <= 3_750_000
 }
 
+test "newcomers choose different places in the gap, whatever their clocks say" {
+  woke = each(0, 123_456, 600_000)
+  places = List.filled_by(20, seed => {
+    var radio = Radio.new(0, config, random.new(seed), woke)
+    radio.hear_at(woke + cycle, turn_at(1, 0))
+    _ = radio.act(woke + 3 * cycle)
+    expect woke + 3 * cycle < radio.next_beacon <= woke + 4 * cycle
+    phase_of(radio.next_beacon)
+  })
+
+  expect Set.of(places).size == 20 and places.all(place => 250_000 <= place <= 750_000)
+}
+
 test "an eager radio claims nothing until it has had two chances to hear every neighbor" {
   var radio = Radio.eager(0, config, random.new(1), 0)
   radio.hear_at(-500_000, turn_at(1, 500_000))
@@ -164,6 +177,13 @@ test "a radio with no room jumps if its own beacon collided, and not if it's a b
   expect second_moves((edit radio) => radio.hear(report, 500_000)).size == 20
 }
 
+test "noise is a collision if it comes within two ticks of the beacon" {
+  (start, end, is_collision) =
+    each((-100, -2, false), (-100, -1, true), (2001, 2100, true), (2002, 2100, false))
+  moves = second_moves((edit radio) => radio.hear_noise(start, end))
+  expect moves.size == if is_collision { 20 } else { 1 }
+}
+
 test "a beacon stops a guard short of either end of its confirmed slot" {
   // Radio 1's beacon draws radio 0's 100,000 ticks away, but it reports back only 20,000 each way.
   (rival_beacon, move) = each((300_000, -19_500), (700_000, 17_500))
@@ -174,19 +194,29 @@ test "a beacon stops a guard short of either end of its confirmed slot" {
   expect radio.next_beacon == 2 * cycle + move
 }
 
-test "a beacon that collided but has room moves by chance, and stays in its confirmed slot" {
-  var moves = Set<Int>()
-  for seed in 0..200 {
+// The moves that 200 radios make after noise, with a confirmed slot that reaches 3500 ticks before
+// the beacon's start and `after` ticks past it.
+fn moves_after_noise(noise_at: Int, after: Length) -> List<Int> {
+  List.filled_by(200, seed => {
     var radio = Radio { ..confirmed_radio(), rng: random.new(seed) }
-    own = Turn { ..unclaimed, slot: Slot { start: 996_500, length: 11_000 } }
+    own = Turn { ..unclaimed, slot: Slot { start: 996_500, length: 3500 + after } }
     radio.hear_at(600_000, turn_at(1, 500_000), [own])
-    radio.hear_noise(1000, 3000)
+    radio.hear_noise(noise_at, noise_at + 2000)
     _ = radio.send_next_beacon()
-    moves.add(radio.next_beacon - 2 * cycle)
-  }
+    radio.next_beacon - 2 * cycle
+  })
+}
 
-  expect moves.size > 100 and moves.keys().min() == -3000
+test "after any noise, a beacon that has room moves by chance and stays in its confirmed slot" {
+  moves = moves_after_noise(each(1000, 300_000), 7500)
+  expect Set.of(moves).size > 100 and moves.min() == -3000
   expect moves.all(move => move <= 4000)
+}
+
+test "a beacon that collided jumps if it has room to move less than four times its length" {
+  // Its one rival is at 500,000, so the nudge halves the jump.
+  moves = moves_after_noise(1000, 7499)
+  expect moves.all(move => move.abs() <= 125_001) and moves.any(move => move.abs() > 100_000)
 }
 
 test "a radio that hears nobody moves its beacon by chance" {
