@@ -23,6 +23,12 @@ test "every kind of line" {
 expect parse("radio a b c d e f g\nchain a b c d e f g").within_two_hops(3)
   == Set.of([1, 2, 3, 4, 5])
 
+expect parse("radio a b\nlink a b loss=5\nchain b a loss=0").links.values() == [Link { loss: 0.0 }]
+
+// A time is rounded to the nearest tick.
+expect parse("radio a wakes=0.0000014 leaves=0.0000016").stations
+  == [Station { name: "a", wakes: 1, leaves: 2 }]
+
 table Mistake | line: Str                  | message: Str {
   keyword     | "node c"                   | "expected radio, link, chain or miss, but found node"
   no_name     | "radio drift=1"            | "expected a name"

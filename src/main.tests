@@ -1,5 +1,5 @@
 // These tests run the real main on a simulated machine.
-import server/scenarios { CommandResult, run_command, start_command }
+import server/scenarios { CommandResult, run_command, start_command, write_file }
 
 const trio = "radio a c start=eager\nradio b leaves=20\nchain a b c\n"
 
@@ -34,6 +34,35 @@ test "every option reaches the simulation" with scenarios {
   })
 }
 
+test "the command runs just the simulation that its options ask for" with scenarios {
+  usual = Setup { cycles: 40, seed: 1, loss: 0.0, max_drift: 20, beacon_length: 2000, patience: 8 }
+  (options, setup, style) = each(
+    ("", usual, Style {}),
+    (
+      "--cycles 30 --seed 2 --loss 12.5 --drift 900 --beacon 500 --guard 3000 --patience 5",
+      Setup {
+        cycles: 30,
+        seed: 2,
+        loss: 12.5,
+        max_drift: 900,
+        beacon_length: 500,
+        guard: 3000,
+        patience: 5,
+      },
+      Style {},
+    ),
+    (
+      "--guard 0 --drift 5000 --every 7 --near c --all-collisions",
+      Setup { ..usual, guard: 0, max_drift: 5000 },
+      Style { cycles_per_row: 7, near: 1, lists_every_collision: true },
+    ),
+  )
+  expected = report.run(Network.new(layouts.parse(trio), setup), style)
+  with_tool(() => {
+    expect run_command("trio {options}") == CommandResult { exit_code: 0, stdout: expected }
+  })
+}
+
 test "an option that's out of range is refused" with scenarios {
   option =
     each("--cycles 0", "--loss 101", "--loss nan", "--drift -1", "--beacon 0", "--patience 2")
@@ -63,6 +92,9 @@ test "a layout that's missing or wrong is refused" with scenarios {
       == CommandResult { exit_code: 2, stderr: "radios: \"x\": no such file or folder\n" }
     expect run_command("-", input: "radio a\nradio a")
       == CommandResult { exit_code: 1, stderr: "radios: line 2: there's already a radio named a\n" }
+    write_file("latin1", concat(["radio caf", [0xe9]]))
+    expect run_command("latin1")
+      == CommandResult { exit_code: 1, stderr: "radios: the layout isn't UTF-8\n" }
     expect run_command("-", input: "# nothing")
       == CommandResult { exit_code: 1, stderr: "radios: the layout has no radios\n" }
   })

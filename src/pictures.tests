@@ -4,6 +4,7 @@ import ./network { Collision }
 
 expect marks_for([Station { name: "pump" }, Station { name: "gate" }]) == "pg".bytes
 expect marks_for([Station { name: "s1" }, Station { name: "s2" }]) == "ab".bytes
+expect marks_for(List.filled(53, Station { name: "s" })).last_items(3) == "YZa".bytes
 
 // The times are in columns.
 fn sent(kind: Kind, start: Int, end: Int) -> Transmission {

@@ -155,3 +155,37 @@ test "a radio that leaves is judged only on the time that it was on" {
   report.add(Outcome { sent: sent_by(0, :data, 2_000_000, 2_500_000) })
   expect report.airtime_table(network).lines()[2].words().list()[2..4] == ["0.0%", "25.0%"]
 }
+
+test "a radio that wakes just as the run ends was never on" {
+  network = Network.new(layouts.parse("radio a wakes=4"), Setup { cycles: 4 })
+  expect Report.new(network, Style {}).airtime_table(network).contains("never on")
+}
+
+test "the last cycle is drawn radio by radio, and a loss counts in the cycle where it began" {
+  network = sample_network()
+  var report = Report.new(network, Style {})
+  report.add(Outcome {
+    sent: sent_by(0, :data, 2_937_500, 3_062_500),
+    collision: Collision { listener: 1, culprit: sent_by(1, :beacon, 3_031_250, 3_033_250) },
+  })
+
+  report.add(Outcome { sent: sent_by(1, :beacon, 3_031_250, 3_033_250) })
+  expect report.last_turns(network) == """
+    Cycle 3, radio by radio
+        a  |==!=                                                            |
+        b  |  b                                                             |
+        c  |                                                                |
+
+    """
+  expect report.rows.map(row => row.collided) == [0, 0, 1, 0]
+}
+
+test "the heading gives the run's settings, and a long run is drawn in about 50 rows" {
+  setup = Setup { cycles: 1000, seed: 7, beacon_length: 300, guard: 20 }
+  printed = run(Network.new(layouts.parse("radio a b\nlink a b"), setup), Style {})
+  expect printed.lines()[..2] == [
+    "2 radios, 1 link, 1,000 cycles, seed 7",
+    "A cycle is 1000000 ticks, a beacon 300 and a guard 20.",
+  ]
+  expect section(printed, "Turns")[1..].size == 51
+}
