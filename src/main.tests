@@ -63,6 +63,15 @@ test "the command runs just the simulation that its options ask for" with scenar
   })
 }
 
+test "--all-collisions lists more than the first ten" with scenarios {
+  with_tool(() => {
+    crowd = "radio a b c d e f g h i j k l start=eager\nlink a b c d e f g h i j k l"
+    expect run_command("- --cycles 1", input: crowd).stdout.count(" was lost at ") == 10
+    expect run_command("- --cycles 1 --all-collisions", input: crowd).stdout.count(" was lost at ")
+      >= 12
+  })
+}
+
 test "an option that's out of range is refused" with scenarios {
   option =
     each("--cycles 0", "--loss 101", "--loss nan", "--drift -1", "--beacon 0", "--patience 2")
