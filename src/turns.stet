@@ -120,11 +120,7 @@ pub fn give_way(wanted: Slot, beacon: Phase, rivals: [Turn]) -> Slot {
   claim keeps_all_it_can(result, wanted, beacon, rivals)
 
   var slot = wanted
-  for rival in rivals {
-    invariant keeps_all_it_can(slot, wanted, beacon, rivals)
-
-    slot = slot.without(rival.slot, beacon)
-  }
+  for rival in rivals { slot = slot.without(rival.slot, beacon) }
 
   slot
 }
