@@ -33,6 +33,7 @@
   neighbor that was off for any part of the transmission doesn't count.
 - A burst of data that collided anywhere adds nothing to airtime. Beacons and guards aren't airtime.
 - Each `miss` line takes a beacon of its own, and only one that would otherwise have been heard.
+- In the table, `while on` is a share of the time from when the radio wakes until it leaves or the run ends.
 - In the table, `missed` counts each time that a neighbor lost one of that radio's beacons with no collision.
 - A radio that hears nobody claims no slot, sends no data and moves its beacon at random.
 - A beacon takes the same time, however many turns it reports.
