@@ -211,6 +211,10 @@ test "one missed beacon causes no collision while the turns are still moving" {
   }
 }
 
+fn Node.in_true_time(self, slot: Slot, now: Int) -> Slot {
+  slot.shifted(phase_of(now - @clock.reading(now)))
+}
+
 // The slot that one beacon claimed, in true time.
 data Claim { sent: Transmission, has_collided: Bool, slot: Slot }
 
@@ -220,7 +224,7 @@ fn claims_of(layout: Layout, setup: Setup) -> List<Claim> {
     sent = outcome.sent
     if sent.kind is :data { continue }
     node = network.nodes[sent.sender]
-    slot = node.radio.slot.shifted(phase_of(sent.start - node.clock.reading(sent.start)))
+    slot = node.in_true_time(node.radio.slot, sent.start)
     claims.push(Claim { sent, has_collided: outcome.collision is not none, slot })
   }
 
@@ -306,6 +310,44 @@ test "a newcomer that misses any one beacon leaves its neighbor's time alone" {
   expect outcomes.sum(each => each.missed_by) == 1
   expect_no_data_meets(layout, outcomes)
   for id in 0..3 { expect has_share(outcomes, id, 49, 3) }
+}
+
+// No beacon claims time that a neighbor is free to send data in, however lately the neighbor got
+// it. The only excuse is that one of the two lost two beacons in a row. Drift may take up to a
+// guard.
+fn expect_no_usable_time_claimed(layout: Layout, setup: Setup) {
+  var network = Network.new(layout, setup)
+  var usable = layout.stations.map(_ => no_slot), lost_in_a_row = layout.stations.map(_ => 0)
+  while network.next_outcome() is some(Outcome { sent, collision, missed_by }) {
+    if sent.kind is :beacon {
+      sender = network.nodes[sent.sender]
+      claimed = sender.in_true_time(sender.radio.slot, sent.start)
+      for id, node in network.nodes {
+        if not layout.links.has(pair(id, sent.sender)) or not node.is_on_throughout(sent) {
+          continue
+        }
+
+        if lost_in_a_row[id] >= 2 or lost_in_a_row[sent.sender] >= 2 { continue }
+        expect not claimed.overlaps(usable[id])
+      }
+
+      is_lost = collision is not none or missed_by > 0
+      lost_in_a_row[sent.sender] = if is_lost { lost_in_a_row[sent.sender] + 1 } else { 0 }
+    }
+
+    usable = network.nodes.map(node => {
+      node.in_true_time(node.radio.confirmed_slot(), sent.end).trimmed(network.config.guard)
+    })
+  }
+}
+
+test "a radio that wakes late and misses a neighbor's first claim leaves that time alone" {
+  layout = layouts.parse("radio a b\nradio c wakes=1\nchain a b c\nmiss c b at=4")
+  for seed in 0..100 {
+    setup = Setup { cycles: 12, seed }
+    expect outcomes_of(layout, setup).sum(each => each.missed_by) == 1
+    expect_no_usable_time_claimed(layout, setup)
+  }
 }
 
 test "a guard that's too small for the drift shows up as collisions" {

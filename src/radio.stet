@@ -290,7 +290,7 @@ pub fn Radio.act(edit self, now: Int) -> Action {
 // The part of the slot that every neighbor has reported back. Two hidden rivals may claim the same
 // free time at once, but their shared neighbor reports both claims in one beacon, so whichever of
 // them hears its own claim second hears the other's with it, and gives way.
-fn Radio.confirmed_slot(self) -> Slot {
+pub fn Radio.confirmed_slot(self) -> Slot {
   claim is_inside(result, @slot)
   claim every _, neighbor in @neighbors { is_inside(result, neighbor.granted else no_slot) }
 
