@@ -1,4 +1,4 @@
-import ./layouts { Link, Miss }
+import ./layouts { Link, Miss, Station }
 import ./plain_network
 import ./samples { any_busy_layout, any_links, any_setup, outcomes_of }
 import ./slots { Slot, no_slot, phase_of }
@@ -347,6 +347,41 @@ test "a radio that wakes late and misses a neighbor's first claim leaves that ti
     setup = Setup { cycles: 12, seed }
     expect outcomes_of(layout, setup).sum(each => each.missed_by) == 1
     expect_no_usable_time_claimed(layout, setup)
+  }
+}
+
+// Radios that wake within `span` cycles, each linked to one or two of those before it. The first
+// may leave.
+fn any_staggered_layout(edit rng: random.Rng, span: Int) -> Layout {
+  var layout = Layout {}
+  for id in 0..rng.between(3, 6) {
+    wakes = rng.below(span * cycle)
+    layout.stations.push(Station { name: "r{id}", wakes, is_eager: rng.chance(0.2) })
+    for _ in 0..min(id, rng.between(1, 2)) { layout.links[(rng.below(id), id)] = Link {} }
+  }
+
+  if rng.chance(0.3) {
+    layout.stations[0].leaves = layout.stations[0].wakes + 6 * cycle
+  }
+
+  layout
+}
+
+test "whichever beacon is missed, nobody claims time that a neighbor may use" (seed: u32) {
+  var rng = random.new(seed)
+  for _ in 0..30 {
+    // Some wake too close together to know of each other, and some as freed time is shared out.
+    span = [2, 3, 10][rng.below(3)]
+    var layout = any_staggered_layout(edit rng, span)
+    setup = Setup { cycles: span + 7, seed: rng.below(1_000_000), max_drift: 100, patience: 3 }
+    for Outcome { sent, .. } in outcomes_of(layout, setup)
+        .filter(each => each.sent.kind is :beacon) {
+      for listener in 0..layout.stations.size {
+        if not layout.links.has(pair(listener, sent.sender)) { continue }
+        layout.misses = [Miss { listener, sender: sent.sender, at: sent.start }]
+        expect_no_usable_time_claimed(layout, setup)
+      }
+    }
   }
 }
 
