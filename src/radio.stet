@@ -138,7 +138,11 @@ pub fn Radio.hear(edit self, beacon: Beacon, began_at: Int) {
     }
   }
 
-  // Only a report of this radio's own turn grants it anything.
+  // Only a report of this radio's own turn grants it anything, and any such report counts.
+  claim if @neighbors.get(sender) is some(heard) {
+    (heard.granted is not none) == any turn in beacon.overheard { turn.radio == @id }
+  }
+
   claim if @neighbors.get(sender) is some(heard) and heard.granted is some(granted) {
     any turn in beacon.overheard {
       turn.radio == @id and granted == turn.slot.shifted(phase_of(began_at))
@@ -219,6 +223,7 @@ pub fn Radio.act(edit self, now: Int) -> Action {
   claim every id, kept in @neighbors {
     (old @neighbors).get(id) is some(known)
       and kept == Neighbor { ..known, granted: kept.granted }
+      and (kept.granted is none) == (known.granted is none)
       and is_inside(kept.granted else no_slot, known.granted else no_slot)
   }
 
@@ -228,6 +233,11 @@ pub fn Radio.act(edit self, now: Int) -> Action {
   }
 
   claim if now < @survey_ends and old @slot.length == 0 { @slot.length == 0 }
+
+  // It claims new time only if it has neighbors, and they have all heard of it.
+  claim if @neighbors.is_empty() or any _, kept in @neighbors { kept.granted is none } {
+    is_inside(@slot, old @slot)
+  }
 
   // Beacons are at most a cycle and a quarter apart, so three cycles span more than one miss.
   claim if result is :send_beacon(_, _) { 3 * cycle / 4 <= @next_beacon - now <= 5 * cycle / 4 }
@@ -285,6 +295,12 @@ pub fn Radio.act(edit self, now: Int) -> Action {
   beacon = @beacon(now)
   @start_listening_for_noise(now)
   :send_beacon(now + @config.beacon_length, beacon)
+}
+
+// A neighbor that has heard of this radio uses only time that the radio has reported back. Any
+// other may be using time that it claimed in a beacon which the radio missed.
+fn Radio.is_known_to_neighbors(self) -> Bool {
+  @neighbors.all((_, neighbor) => neighbor.granted is not none)
 }
 
 // The part of the slot that every neighbor has reported back. Two hidden rivals may claim the same
@@ -357,16 +373,29 @@ fn Radio.plan_next_turn(edit self, now: Int) {
   claim every id, known in old @neighbors {
     @neighbors.get(id) is some(kept)
       and kept == Neighbor { ..known, granted: kept.granted }
+      and (kept.granted is none) == (known.granted is none)
       and is_inside(kept.granted else no_slot, known.granted else no_slot)
       and is_inside(kept.granted else no_slot, @slot)
   }
 
+  claim if @neighbors.is_empty() or not (old self).is_known_to_neighbors() {
+    is_inside(@slot, old @slot)
+  }
+
   // After its survey, a radio with a rival claims all of its fair slot that it can, and no more.
+  // Until its neighbors have all heard of it, that's only the part that it already has.
   spec known_rivals = (old self).rivals()
   claim if now >= @survey_ends
       and gaps_around(@id, phase_of(@next_beacon), known_rivals) is some(gaps) {
     share = gaps.fair_slot(phase_of(@next_beacon), @config.beacon_length)
-    is_inside(@slot, share) and keeps_all_it_can(@slot, share, phase_of(@next_beacon), known_rivals)
+    allowed = if (old self).is_known_to_neighbors() {
+      share
+    } else {
+      share.within(old @slot, phase_of(@next_beacon))
+    }
+
+    is_inside(@slot, share)
+      and keeps_all_it_can(@slot, allowed, phase_of(@next_beacon), known_rivals)
   }
 
   // With no noise, the beacon moves only the way that it's nudged, and no farther.
@@ -387,7 +416,8 @@ fn Radio.plan_next_turn(edit self, now: Int) {
 
   // A radio that's alone has nobody to send to, so it claims nothing.
   fair = gaps_around(@id, beacon, rivals)?.fair_slot(beacon, @config.beacon_length) else no_slot
-  @slot = if now < @survey_ends { no_slot } else { give_way(fair, beacon, rivals) }
+  wanted = if @is_known_to_neighbors() { fair } else { fair.within(@slot, beacon) }
+  @slot = if now < @survey_ends { no_slot } else { give_way(wanted, beacon, rivals) }
   prove is_clear_of(@slot, rivals)  // And `rivals` has every turn that the radio knows of.
   prove every _, neighbor in @neighbors { respects(@slot, neighbor) }
 

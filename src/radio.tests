@@ -124,10 +124,29 @@ test "newcomers choose different places in the gap, whatever their clocks say" {
 
 test "an eager radio claims nothing until it has had two chances to hear every neighbor" {
   var radio = Radio.eager(0, config, random.new(1), 0)
-  radio.hear_at(-500_000, turn_at(1, 500_000))
+  radio.hear_at(-500_000, turn_at(1, 500_000), [unclaimed])
   for _ in 0..3 { expect radio.send_next_beacon().turn.slot.length == 0 }
-  radio.hear_at(2_500_000, turn_at(1, 500_000))
+  radio.hear_at(2_500_000, turn_at(1, 500_000), [unclaimed])
   expect radio.send_next_beacon().turn.slot.length == 500_000
+}
+
+test "a radio claims nothing until every neighbor has heard of it" {
+  var radio = ready_radio()
+  radio.hear_at(-700_000, turn_at(1, 300_000), [unclaimed])
+  radio.hear_at(-300_000, turn_at(2, 700_000))
+  expect radio.send_next_beacon().turn.slot.length == 0
+  radio.hear_at(700_000, turn_at(2, 700_000), [unclaimed])
+  expect radio.send_next_beacon().turn.slot == Slot { start: 851_000, length: 300_000 }
+}
+
+test "a newcomer that hasn't heard of a radio lets it keep its time, but not add to it" {
+  var radio = confirmed_radio()
+  expect radio.slot == Slot { start: 751_000, length: 500_000 }
+
+  // Radio 1 leaves more room before the beacon, and the newcomer less after it.
+  radio.hear_at(700_000, turn_at(1, 400_000), [Turn { ..unclaimed, slot: radio.slot }])
+  radio.hear_at(800_000, turn_at(2, 300_000))
+  expect radio.send_next_beacon().turn.slot == Slot { start: 751_000, length: 400_000 }
 }
 
 test "a radio reports noise once, and pauses its own data" {
