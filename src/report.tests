@@ -48,6 +48,24 @@ test "every collision is counted, and ten are listed unless the user asks for al
       + rest
 }
 
+test "a long burst is among the first ten collisions if it began first, though it ends last" {
+  network = sample_network()
+  var report = Report.new(network, Style {})
+  for _ in 0..10 {
+    report.add(Outcome {
+      sent: sent_by(1, :beacon, 2_050_000, 2_052_000),
+      collision: Collision { listener: 0, culprit: clash.sent },
+    })
+  }
+
+  report.add(clash)
+  expect report.collision_list(network)
+    == "Collisions: 11 lost, the last in cycle 2\n"
+      + "  2.000050  a's data was lost at b to b's beacon\n"
+      + "  2.050000  b's beacon was lost at a to a's data\n".repeat(9)
+      + "  and 1 more, which --all-collisions lists\n"
+}
+
 test "the timeline ends with the last cycle, and counts collisions in cycles that it skips" {
   var report = Report.new(sample_network(), Style { cycles_per_row: 2 })
   report.add(Outcome { ..clash, sent: sent_by(0, :beacon, 1_000_000, 1_002_000) })
