@@ -167,6 +167,21 @@ test "the printed collisions are a whole run's, in order, and the timeline count
   expect lost.sum() == lines.size
 }
 
+test "the short list of collisions is the start of the full one" (seed: u32) {
+  var rng = random.new(seed)
+  for _ in 0..20 {
+    layout = any_busy_layout(edit rng, 16)
+    network = Network.new(layout, any_setup(edit rng, 16))
+    full = section(run(network, Style { lists_every_collision: true }), "Collisions")
+    var expected = copy full.first_items(10)
+    if full.size > 10 {
+      expected.push("  and {full.size - 10} more, which --all-collisions lists")
+    }
+
+    expect section(run(network, Style {}), "Collisions") == expected
+  }
+}
+
 test "a radio that leaves is judged only on the time that it was on" {
   network = Network.new(layouts.parse("radio a wakes=1 leaves=3"), Setup { cycles: 10 })
   var report = Report.new(network, Style {})
