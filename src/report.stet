@@ -102,8 +102,12 @@ fn Report.count(edit self, outcome: Outcome) {
   if outcome.collision is some(collision) {
     tally.collided += 1
     @last_collision_cycle = max(@last_collision_cycle, sent.start / cycle)
-    if @style.lists_every_collision or @collisions.size < listed_collisions {
-      @collisions.push((sent, collision))
+    @collisions.push((sent, collision))
+
+    // Outcomes come as they end, so this one may have begun before some that are here.
+    if not @style.lists_every_collision {
+      @collisions.sort_by(each => each.0.start)
+      @collisions.truncate(listed_collisions)
     }
   } else if sent.kind is :data {
     tally.data_ticks += sent.end - sent.start
