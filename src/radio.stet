@@ -99,6 +99,7 @@ spec fn Radio.is_calm(self) -> Bool { not @has_collided and @noise.is_empty() }
 pub fn Radio.new(id: RadioId, config: Config, take rng: random.Rng, now: Int) -> Radio {
   claim result.id == id and result.config == config and result.neighbors.is_empty()
   claim result.slot.length == 0 and result.survey_ends == now + 3 * cycle
+  claim result.is_calm() and result.last_beacon.length == 0
 
   survey_ends = now + survey_length
   Radio {
@@ -116,6 +117,7 @@ pub fn Radio.new(id: RadioId, config: Config, take rng: random.Rng, now: Int) ->
 pub fn Radio.eager(id: RadioId, config: Config, take rng: random.Rng, now: Int) -> Radio {
   claim result.id == id and result.config == config and result.neighbors.is_empty()
   claim result.slot.length == 0 and result.survey_ends == now + 3 * cycle
+  claim result.is_calm() and result.last_beacon.length == 0
 
   Radio { ..Radio.new(id, config, rng, now), has_place: true, next_beacon: now }
 }
@@ -154,7 +156,7 @@ pub fn Radio.hear(edit self, beacon: Beacon, began_at: Int) {
   }
 
   // Reported noise pauses data, and is a collision only if it met this radio's last beacon.
-  claim @noise == old @noise
+  claim @noise == old @noise and @last_beacon == old @last_beacon
   claim @paused_until
     == if beacon.noise.is_empty() { old @paused_until } else { began_at + 3 * cycle / 2 }
   claim @has_collided
@@ -261,6 +263,22 @@ pub fn Radio.act(edit self, now: Int) -> Action {
 
   claim if result is :send_data(_) { now >= @paused_until }
 
+  // Noise counts as a collision only within two ticks of the last beacon.
+  claim if result is :send_beacon(_, _) {
+    @last_beacon.start == phase_of(now - 2) and @last_beacon.length == @config.beacon_length + 4
+  }
+
+  // Choosing when to send a first beacon changes nothing else, so that one reports the survey's
+  // noise.
+  claim if result is not :send_beacon(_, _) {
+    identical(self, Radio {
+      ..old self,
+      rng: @rng,
+      has_place: @has_place,
+      next_beacon: @next_beacon,
+    })
+  }
+
   // The radio keeps the time that it announced. Nothing changes before then, no action runs past
   // it, and then the beacon goes out.
   claim if now < old @next_beacon { identical(self, old self) }
@@ -300,6 +318,8 @@ pub fn Radio.act(edit self, now: Int) -> Action {
 // A neighbor that has heard of this radio uses only time that the radio has reported back. Any
 // other may be using time that it claimed in a beacon which the radio missed.
 fn Radio.is_known_to_neighbors(self) -> Bool {
+  claim result == every _, neighbor in @neighbors { neighbor.granted is not none }
+
   @neighbors.all((_, neighbor) => neighbor.granted is not none)
 }
 
