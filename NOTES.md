@@ -1,39 +1,43 @@
 # Notes
 
 ## Open questions
-- **Is a slot still a radio's own if it can't tell that its neighbors heard the claim?** SPEC.md only
-  forbids overlapping a slot that the radio knows of, which would let two hidden rivals claim the
-  same free time at once. We take the safer reading: a radio sends data only in the part of its
-  slot that every neighbor has reported back.
-- **Whose time must one missed beacon leave alone?** SPEC.md says a neighbor's. We take that to be the
-  time in which a radio one hop away is free to send data. While turns are moving, one miss can still
-  make a radio claim time that a hidden rival has just begun to use. Both then give it up until they
-  have claimed again, so it's idle for a while. To prevent that, radios would have to wait for a second
-  report before they used new time, and would settle more slowly.
-- **How many missed beacons mean that a neighbor has gone?** SPEC.md says more than one. We wait for
-  8 cycles of silence, and the user may choose any number from 3 up.
-- **How does a newcomer get heard when data fills the cycle?** SPEC.md doesn't say. We assume that a
-  radio can tell a collision from silence, even between its own data frames, and have it ask its
-  neighbors for a pause. So a newcomer's first beacons can spoil data, with or without a missed beacon,
-  and two radios that it joins collide at it until they hear of each other. The alternative is to keep
-  part of every cycle free for newcomers, at a cost in airtime.
-- **Can a radio tell which part of a transmission was spoiled?** We assume not, so it reports the whole
-  of it. A radio whose data a newcomer spoiled then takes its own beacon to have collided, and may jump
-  out of its slot, now and then onto another radio's beacon. Reporting only the overlap would spare it
-  that, but asks more of the hardware.
-- **How crowded may a neighborhood be?** SPEC.md gives no size. Rule 4 needs room: the beacons within
-  two hops may fill up to about a fifth of the cycle. A fuller layout still runs, and shows its collisions.
+None.
 
 ## Rules that must always hold
-1. A radio never claims a data slot that overlaps one it knows of within two hops.
-2. Slot arithmetic is exact across the end of the cycle: no tick is gained, lost or shared there.
+1. A radio never claims a data slot that overlaps one it knows of within two hops, whatever its weight.
+2. Slot arithmetic is exact across the end of the cycle: no tick is gained, lost or shared there,
+   whatever the weights.
 3. One missed beacon never causes a neighbor's time to be taken.
 4. Radios that wake together don't talk over one another forever. Each moves its beacon toward the
-   midpoint of the ones before and after it, until everyone, even a newcomer, has a turn.
+   midpoint of the ones before and after it, or with unequal weights toward the point that gives each
+   its share, until everyone, even a newcomer, has a turn.
 5. The simulator tells the truth: it reports every collision and no others, counts each tick of
    airtime once, and gives the same run for the same input.
+6. However heavy its rivals, a radio with a neighbor and a weight above 0 comes to send data in every
+   cycle, with default settings and up to 30 radios within two hops.
+7. In a settled network within those limits, changing weights causes no collision, even if a beacon
+   is missed.
 
 ## Other rules
+The owner has settled these six readings of SPEC.md:
+- A radio sends data only in the part of its slot that every neighbor has reported back.
+- A neighbor is one hop away, and its time in rule 3 is the time in which it's free to send data. While
+  turns are moving, one miss can make a radio claim time that a hidden rival has just begun to use.
+  Both then give it up until they have claimed again.
+- A neighbor has gone after 8 cycles of silence. The user may choose any number from 3 up.
+- A radio can tell a collision from silence, even between its own data frames, and asks its neighbors
+  for a pause. No time is kept free for newcomers. So a newcomer's first beacons can spoil data, and
+  two radios that it joins collide at it until they hear of each other.
+- A radio can't tell which part of a transmission was spoiled, and reports the whole of it. One whose
+  data a newcomer spoiled may jump out of its slot, now and then onto another radio's beacon.
+- Rule 4 needs room: the beacons within two hops may fill up to about a fifth of the cycle. A fuller
+  layout still runs, and shows its collisions.
+
+The rest:
+- A change from before a radio wakes is in force at its first beacon.
+- A `change` line may name a radio twice.
+- `weight=1` counts as giving a weight, and so does a change after the run's end.
+- For `due`, a link counts even if it loses every beacon.
 - Links work both ways, and don't change during a run. A later line's `loss` replaces an earlier one's.
 - Losses take only beacons, independently for each listener. A lost beacon is silence and not noise,
   though it still collides with other transmissions.
