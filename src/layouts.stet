@@ -2,7 +2,7 @@
 // format.
 import ./clocks { Drift }
 import ./slots { cycle }
-import ./turns { RadioId }
+import ./turns { RadioId, Weight }
 
 // About 31 years of one-second cycles, which keeps every time in ticks far from overflow.
 pub const max_cycles = 1_000_000_000
@@ -12,6 +12,8 @@ pub type Time = Int where 0 <= it <= max_cycles * cycle
 
 pub type Percent = F64 where 0.0 <= it <= 100.0, "must be from 0 to 100"
 
+pub data Change { weight: Weight, at: Time }
+
 // A radio's id is its position in the layout.
 pub data Station {
   name: Text,
@@ -19,6 +21,8 @@ pub data Station {
   wakes: Time = 0,
   leaves: Time? = none,
   is_eager: Bool = false,
+  weight: Weight? = none,
+  changes: List<Change> = [],  // in the order of their lines
 }
 
 // The two radios hear each other. The first has the lower id.
@@ -91,7 +95,10 @@ fn Parser.read_line(edit self, line: Str) {
     "link" => @add_links(arguments, is_chain: false)
     "chain" => @add_links(arguments, is_chain: true)
     "miss" => @add_miss(arguments)
-    else => fail Problem { message: "expected radio, link, chain or miss, but found {keyword}" }
+    "change" => @add_changes(arguments)
+    else => fail Problem {
+      message: "expected radio, link, chain, miss or change, but found {keyword}",
+    }
   }
 }
 
@@ -105,7 +112,8 @@ fn Parser.add_radios(edit self, arguments: Arguments) {
       "leaves" => station.leaves = parse_time(key, value)
       "start" if value is "eager" | "listening" => station.is_eager = value == "eager"
       "start" => fail Problem { message: "start must be eager or listening" }
-      else => fail unknown_option(key, "drift, wakes, leaves or start")
+      "weight" => station.weight = parse_weight(value)
+      else => fail unknown_option(key, "drift, wakes, leaves, start or weight")
     }
   }
 
@@ -163,6 +171,14 @@ fn Parser.add_miss(edit self, arguments: Arguments) {
   @layout.misses.push(Miss { listener, sender, at: parse_time("at", at) })
 }
 
+fn Parser.add_changes(edit self, arguments: Arguments) {
+  usage = Problem { message: "expected change NAME... weight=N at=CYCLE" }
+  if arguments.names.is_empty() { fail usage }
+  [("at", at), ("weight", weight)] = arguments.options.sorted() else fail usage
+  change = Change { weight: parse_weight(weight), at: parse_time("at", at) }
+  for name in arguments.names { @layout.stations[@id_of(name)].changes.push(change) }
+}
+
 fn Parser.id_of(self, name: Str) -> RadioId {
   @ids.get(name) else fail Problem { message: "no earlier line has a radio named {name}" }
 }
@@ -174,6 +190,11 @@ fn unknown_option(key: Str, known: Str) -> Problem {
 fn parse_drift(text: Str) -> Drift {
   if text.to_int() is some(number) and Drift.of(number) is some(drift) { return drift }
   fail Problem { message: "drift must be a whole number from -10000 to 10000" }
+}
+
+fn parse_weight(text: Str) -> Weight {
+  if text.to_int() is some(number) and Weight.of(number) is some(weight) { return weight }
+  fail Problem { message: "weight must be a whole number from 0 to 100" }
 }
 
 fn parse_loss(text: Str) -> Percent {

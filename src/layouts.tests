@@ -29,24 +29,49 @@ expect parse("radio a b\nlink a b loss=5\nchain b a loss=0").links.values() == [
 expect parse("radio a wakes=0.0000014 leaves=0.0000016").stations
   == [Station { name: "a", wakes: 1, leaves: 2 }]
 
-table Mistake | line: Str                  | message: Str {
-  keyword     | "node c"                   | "expected radio, link, chain or miss, but found node"
-  no_name     | "radio drift=1"            | "expected a name"
-  same_name   | "radio a"                  | "there's already a radio named a"
-  odd_name    | "radio c,d"                | "a name may have only ASCII letters, digits, _ and -"
-  option      | "radio c loss=1"           | "expected drift, wakes, leaves or start, but found loss="
-  repeat      | "radio c wakes=1 wakes=2"  | "wakes is given twice"
-  drift       | "radio c drift=10001"      | "drift must be a whole number from -10000 to 10000"
-  early       | "radio c wakes=-1"         | "wakes must be a number of cycles from 0 to 1000000000"
-  late        | "radio c leaves=1e300"     | "leaves must be a number of cycles from 0 to 1000000000"
-  never_on    | "radio c wakes=3 leaves=3" | "a radio must wake before it leaves"
-  start       | "radio c start=now"        | "start must be eager or listening"
-  one_end     | "link a"                   | "expected at least two radios"
-  stranger    | "chain a c"                | "no earlier line has a radio named c"
-  itself      | "link a b a"               | "a radio can't be linked to itself"
-  loss        | "link a b loss=nan"        | "loss must be a number from 0 to 100"
-  no_time     | "miss a b"                 | "expected miss LISTENER SENDER at=CYCLE"
-  no_link     | "miss a b at=1"            | "no earlier line links a and b"
+test "weights, and changes with their options in either order" {
+  layout = parse("""
+    radio a weight=0
+    radio b weight=100
+    radio c
+    change a c weight=7 at=2.5
+    change c at=1 weight=0
+    """)
+  later = Change { weight: 7, at: 2_500_000 }
+  expect layout.stations == [
+    Station { name: "a", weight: 0, changes: [later] },
+    Station { name: "b", weight: 100 },
+    Station { name: "c", changes: [later, Change { weight: 0, at: cycle }] },
+  ]
+}
+
+table Mistake | line: Str                   | message: Str {
+  keyword     | "node c"                    | "expected radio, link, chain, miss or change, but found node"
+  no_name     | "radio drift=1"             | "expected a name"
+  same_name   | "radio a"                   | "there's already a radio named a"
+  odd_name    | "radio c,d"                 | "a name may have only ASCII letters, digits, _ and -"
+  option      | "radio c loss=1"            | "expected drift, wakes, leaves, start or weight, but found loss="
+  repeat      | "radio c wakes=1 wakes=2"   | "wakes is given twice"
+  drift       | "radio c drift=10001"       | "drift must be a whole number from -10000 to 10000"
+  early       | "radio c wakes=-1"          | "wakes must be a number of cycles from 0 to 1000000000"
+  late        | "radio c leaves=1e300"      | "leaves must be a number of cycles from 0 to 1000000000"
+  never_on    | "radio c wakes=3 leaves=3"  | "a radio must wake before it leaves"
+  start       | "radio c start=now"         | "start must be eager or listening"
+  one_end     | "link a"                    | "expected at least two radios"
+  stranger    | "chain a c"                 | "no earlier line has a radio named c"
+  itself      | "link a b a"                | "a radio can't be linked to itself"
+  loss        | "link a b loss=nan"         | "loss must be a number from 0 to 100"
+  no_time     | "miss a b"                  | "expected miss LISTENER SENDER at=CYCLE"
+  no_link     | "miss a b at=1"             | "no earlier line links a and b"
+  heavy       | "radio c weight=101"        | "weight must be a whole number from 0 to 100"
+  negative    | "radio c weight=-1"         | "weight must be a whole number from 0 to 100"
+  fraction    | "change a weight=1.5 at=1"  | "weight must be a whole number from 0 to 100"
+  bad_time    | "change a weight=1 at=-1"   | "at must be a number of cycles from 0 to 1000000000"
+  unknown     | "change a c weight=1 at=1"  | "no earlier line has a radio named c"
+  nobody      | "change weight=1 at=1"      | "expected change NAME... weight=N at=CYCLE"
+  only_weight | "change a weight=1"         | "expected change NAME... weight=N at=CYCLE"
+  only_time   | "change a at=1"             | "expected change NAME... weight=N at=CYCLE"
+  extra       | "change a weight=1 at=1 x=" | "expected change NAME... weight=N at=CYCLE"
 }
 
 test "a mistake is reported with its line" {
@@ -56,7 +81,9 @@ test "a mistake is reported with its line" {
 }
 
 test "a damaged layout is read or refused, and never panics" (position: u16, new_byte: u8) {
-  var bytes = copy "radio a b drift=5 wakes=1 leaves=2\nlink a b loss=3\nmiss a b at=1".bytes
+  text = "radio a b drift=5 wakes=1 leaves=2 weight=10\nlink a b loss=3\nmiss a b at=1\n"
+    + "change a weight=100 at=3"
+  var bytes = copy text.bytes
   bytes[Int(position) % bytes.size] = new_byte
   _ = parse(bytes.utf8_lossy()) catch _ { return }
 }

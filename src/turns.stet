@@ -7,6 +7,11 @@ import ./slots {
 
 pub type RadioId = Size
 
+// How much of the cycle a radio asks for, next to its rivals.
+pub type Weight = Int where 0 <= it <= 100
+
+pub const default_weight = 1
+
 // When a radio's next beacon starts, and the slot that it claims around that beacon.
 pub data Turn { radio: RadioId, beacon: Phase, slot: Slot }
 
