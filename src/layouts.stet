@@ -2,7 +2,7 @@
 // format.
 import ./clocks { Drift }
 import ./slots { cycle }
-import ./turns { RadioId, Weight }
+import ./turns { RadioId, Weight, default_weight }
 
 // About 31 years of one-second cycles, which keeps every time in ticks far from overflow.
 pub const max_cycles = 1_000_000_000
@@ -60,6 +60,20 @@ pub fn parse(text: Str) -> Layout {
 }
 
 pub fn pair(a: RadioId, b: RadioId) -> Pair { (min(a, b), max(a, b)) }
+
+pub fn Station.is_on_at(self, time: Int) -> Bool { @wakes <= time < (@leaves else Int.max_value()) }
+
+// The sort is stable, so of two changes at the same time, the later line comes last.
+pub fn Station.changes_in_order(self) -> List<Change> { @changes.sorted_by(change => change.at) }
+
+pub fn Station.weight_at(self, time: Int) -> Weight {
+  latest = @changes_in_order().last_where(change => change.at <= time)?.weight
+  latest else @weight else default_weight
+}
+
+pub fn Layout.gives_weights(self) -> Bool {
+  @stations.any(station => station.weight is not none or not station.changes.is_empty())
+}
 
 // The radio itself, its neighbors and theirs.
 pub fn Layout.within_two_hops(self, id: RadioId) -> Set<RadioId> {

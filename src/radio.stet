@@ -28,6 +28,9 @@ pub data Config {
   patience: Patience,  // the cycles of silence after which a neighbor is forgotten
 }
 
+// The part of every turn that can't hold data.
+pub fn Config.overhead(self) -> Int { @beacon_length + 2 * @guard }
+
 // Its phases count from the moment that the beacon began, which is all that two clocks share.
 pub data Beacon {
   turn: Turn,

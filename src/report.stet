@@ -1,6 +1,7 @@
 // Adds up a run's outcomes, and writes them out for a person to read.
 import unicode
 import ./air { Transmission }
+import ./dues { dues_at }
 import ./network { Collision, Cycles, Network, Outcome }
 import ./pictures { Strip }
 import ./slots { cycle }
@@ -183,8 +184,18 @@ fn Report.airtime_table(self, network: Network) -> Text {
     ])
   }
 
-  "Share of airtime, as data that didn't collide\n"
-    + unicode.format_table(rows, [:left, :right, :right, :right, :right, :right, :right])
+  if network.layout.gives_weights() {
+    last_tick = network.setup.cycles * cycle - 1
+    rows[0].append(["weight", "due"])
+    for id, due in dues_at(network.layout, network.config.overhead(), last_tick) {
+      weight = network.layout.stations[id].weight_at(last_tick)
+      rows[id + 1].append(["{weight}", percent(due.part, due.whole)])
+    }
+  }
+
+  var alignments = List.filled(rows[0].size, unicode.Align.right)
+  alignments[0] = :left
+  "Share of airtime, as data that didn't collide\n" + unicode.format_table(rows, alignments)
 }
 
 fn percent(part: Int, whole: Int) -> Text { "{(100.0 * F64(part) / F64(whole)).to_fixed(1)}%" }

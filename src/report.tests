@@ -2,7 +2,7 @@ import random
 import ./air { Kind }
 import ./layouts
 import ./network { Setup }
-import ./samples { any_busy_layout, any_setup, outcomes_of }
+import ./samples { add_any_weights, any_busy_layout, any_setup, outcomes_of }
 
 fn sample_network() -> Network {
   layout = layouts.parse("radio a drift=-3\nradio b wakes=2\nradio c wakes=9\nchain a b c")
@@ -221,4 +221,59 @@ test "the heading gives the run's settings, and a long run is drawn in about 50 
     "A cycle is 1000000 ticks, a beacon 300 and a guard 20.",
   ]
   expect section(printed, "Turns")[1..].size == 51
+}
+
+// What the airtime table has after its first seven columns, at the end of ten cycles.
+fn added_columns(layout_text: Str, guard: Int) -> List<Text> {
+  layout = layouts.parse(layout_text) catch _ { panic("it's valid") }
+  printed = run(Network.new(layout, Setup { cycles: 10, guard }), Style {})
+  width = "radio  drift  last cycle  while on  beacons  missed  collided".size
+  section(printed, "Share of airtime").map(row => row[width..].words().list().join(" "))
+}
+
+test added_columns {
+  "radio a b\nlink a b", 0                             => ["", "", ""]
+  "radio a b weight=1\nlink a b", 0                    => ["weight due", "1 49.8%", "1 49.8%"]
+  "radio a b weight=1\nlink a b loss=100", 1000        => ["weight due", "1 49.6%", "1 49.6%"]
+  "radio a b weight=1\nlink a b", 1_000_000            => ["weight due", "1 0.0%", "1 0.0%"]
+  "radio a\nchange a weight=5 at=10", 0                => ["weight due", "1 0.0%"]
+  "radio a leaves=1\nchange a weight=5 at=9.999999", 0 => ["weight due", "5 0.0%"]
+}
+
+test "the printed weights and dues are those that a search of the layout finds" (seed: u32) {
+  var rng = random.new(seed)
+  var layout = any_busy_layout(edit rng, 8)
+  add_any_weights(edit layout, edit rng, 8)
+  network = Network.new(layout, any_setup(edit rng, 8))
+  var weights = List<Int>(), on = List<Int>()
+  for id, station in layout.stations {
+    var weight = station.weight else 1, since = 0
+    for change in station.changes {
+      if since <= change.at < 8 * cycle {
+        weight = change.weight
+        since = change.at
+      }
+    }
+
+    weights.push(weight)
+    if station.wakes < 8 * cycle <= (station.leaves else Int.max_value()) { on.push(id) }
+  }
+
+  for id, row in section(run(network, Style {}), "Share of airtime")[1..] {
+    neighbors = on.filter(other => layout.links.has(layouts.pair(id, other)))
+    near = on.filter(other => {
+      other == id
+        or neighbors.any(via => via == other or layout.links.has(layouts.pair(via, other)))
+    })
+
+    cells = row.words().list()
+    expect cells[cells.size - 2] == "{weights[id]}"
+    due = cells[cells.size - 1]
+    if on.has(id) and weights[id] > 0 and not neighbors.is_empty() {
+      left = cycle - near.size * (network.setup.beacon_length + 2 * network.config.guard)
+      expect is_share(due, left * weights[id], cycle * near.sum(other => weights[other]))
+    } else {
+      expect due == "0.0%"
+    }
+  }
 }

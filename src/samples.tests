@@ -1,8 +1,9 @@
 // Generated layouts, and runs of them, for the tests of several modules.
 import random
-import ./layouts { Layout, Link, Miss, Station }
+import ./layouts { Change, Layout, Link, Miss, Station }
 import ./network { Network, Outcome, Setup }
 import ./slots { cycle }
+import ./turns { Weight }
 
 pub fn outcomes_of(layout: Layout, setup: Setup) -> List<Outcome> {
   var network = Network.new(layout, setup), outcomes = List<Outcome>()
@@ -56,5 +57,19 @@ pub fn any_setup(edit rng: random.Rng, cycles: Int) -> Setup {
     beacon_length: [1, 2000, 50_000][rng.below(3)],
     guard: [0, 4, 1000][rng.below(3)],
     patience: rng.between(3, 6),
+  }
+}
+
+// The extremes are the hardest, so they come up most.
+pub fn any_weight(edit rng: random.Rng) -> Weight { [0, 1, 100, rng.between(0, 100)][rng.below(4)] }
+
+// Gives every radio a weight and up to three changes, which may tie or come after the run.
+pub fn add_any_weights(edit layout: Layout, edit rng: random.Rng, cycles: Int) {
+  for edit station in layout.stations {
+    station.weight = any_weight(edit rng)
+    for _ in 0..rng.below(4) {
+      at = rng.below(2 * cycles + 4) * cycle / 2
+      station.changes.push(Change { weight: any_weight(edit rng), at })
+    }
   }
 }
