@@ -2,7 +2,7 @@
 import random
 import ./air { Air, Kind, Transmission }
 import ./clocks { DriftingClock }
-import ./layouts { Layout, Percent, Time, max_cycles, pair }
+import ./layouts { Change, Layout, Percent, Time, max_cycles, pair }
 import ./radio { Beacon, BeaconLength, Config, Patience, Radio }
 import ./slots { Length, cycle }
 import ./turns { RadioId }
@@ -35,6 +35,7 @@ type Node {
   clock: DriftingClock,
   wakes: Time,
   leaves: Time?,
+  pending_changes: List<Change>,  // the latest first
   sending: Sending? = none,
   last_beacon: Transmission? = none,
 }
@@ -85,13 +86,21 @@ pub fn Network.new(take layout: Layout, setup: Setup) -> Network {
   for id, station in layout.stations {
     own_rng = random.stream(setup.seed, id + 1)
     now = clocks[id].reading(station.wakes)
-    radio = if station.is_eager {
+    var radio = if station.is_eager {
       Radio.eager(id, config, own_rng, now)
     } else {
       Radio.new(id, config, own_rng, now)
     }
 
-    nodes.push(Node { radio, clock: clocks[id], wakes: station.wakes, leaves: station.leaves })
+    if station.weight is some(weight) { radio.set_weight(weight) }
+    nodes.push(Node {
+      radio,
+      clock: clocks[id],
+      wakes: station.wakes,
+      leaves: station.leaves,
+      pending_changes: station.changes_in_order().reversed(),
+    })
+
     events.push(Event { time: station.wakes, stage: :act, radio: id }, is_earlier)
   }
 
@@ -132,6 +141,7 @@ pub fn Network.next_outcome(edit self) -> Outcome? {
 fn Network.act(edit self, id: RadioId, now: Int) {
   stop_time = @stop_time(id)
   if now >= stop_time { return }
+  @nodes[id].apply_changes(now)
   clock = @nodes[id].clock
   match take @nodes[id].radio.act(clock.reading(now)) {
     :listen(until) => {
@@ -175,6 +185,13 @@ fn Network.finish(edit self, sender: RadioId) -> Outcome {
 
   @events.push(Event { time: sent.end, stage: :act, radio: sender }, is_earlier)
   outcome
+}
+
+fn Node.apply_changes(edit self, now: Int) {
+  while @pending_changes.last() is some(change) and change.at <= now {
+    @radio.set_weight(change.weight)
+    _ = @pending_changes.pop()
+  }
 }
 
 fn Node.is_on_throughout(self, sent: Transmission) -> Bool {

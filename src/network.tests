@@ -1,6 +1,6 @@
 import ./layouts { Link, Miss, Station }
 import ./plain_network
-import ./samples { any_busy_layout, any_links, any_setup, outcomes_of }
+import ./samples { add_any_weights, any_busy_layout, any_links, any_setup, outcomes_of }
 import ./slots { Slot, no_slot, phase_of }
 import ./turns { Turn }
 
@@ -485,6 +485,14 @@ test "a run is the same as a plain simulator's, as radios come, go and miss beac
   expect outcomes_of(layout, setup) == plain_outcomes_of(layout, setup)
 }
 
+test "so is a run with weights that change" (seed: u32) {
+  var rng = random.new(seed)
+  var layout = any_busy_layout(edit rng, 16)
+  add_any_weights(edit layout, edit rng, 16)
+  setup = any_setup(edit rng, 16)
+  expect outcomes_of(layout, setup) == plain_outcomes_of(layout, setup)
+}
+
 test "so is a run in which a radio leaves, or a miss is due, at the very edge of a beacon" {
   var layout = layouts.parse("radio a c start=eager\nradio b\nchain a b c")
   setup = Setup { cycles: 12, guard: 4 }
@@ -501,4 +509,25 @@ test "so is a run in which a radio leaves, or a miss is due, at the very edge of
   }
 
   expect outcomes_of(layout, setup) == plain_outcomes_of(layout, setup)
+}
+
+test "a radio of weight 0 sends no data, and still keeps hidden rivals apart" {
+  layout = "radio a c start=eager\nradio gateway weight=0\nchain a gateway c"
+  outcomes = run(layout, Setup { cycles: 50, seed: each(0..10) })
+  expect outcomes.all(each => each.sent.sender != 2 or each.sent.kind is :beacon)
+  expect collisions_since(outcomes, 20) == 0
+  for id in 0..2 { expect data_in(outcomes, id, 49) > cycle / 4 }
+}
+
+test "a radio takes up a weight at its first beacon from that time on" {
+  var layout = layouts.parse("radio a b\nlink a b")
+  setup = Setup { cycles: 20 }
+  beacons = outcomes_of(layout, setup)
+    .map(each => each.sent)
+    .filter(sent => sent.sender == 0 and sent.kind is :beacon)
+  (delay, taken_up) = each((-1, 10), (0, 10), (1, 11))
+  layout.stations[0].changes = [Change { weight: 0, at: beacons[10].start + delay }]
+  last_data =
+    outcomes_of(layout, setup).last_where(each => each.sent.sender == 0 and each.sent.kind is :data)
+  expect last_data?.sent.end == beacons[taken_up].start
 }

@@ -7,7 +7,7 @@ import ./layouts { Layout, Miss }
 import ./network { Collision, Outcome }
 import ./radio { Beacon, Radio }
 import ./slots { cycle }
-import ./turns { RadioId }
+import ./turns { RadioId, Weight }
 
 type PlainNetwork {
   layout: Layout,
@@ -47,6 +47,7 @@ pub fn run(layout: Layout, cycles: Int, clocks: [DriftingClock], radios: [Radio]
 // Returns the time at which the radio's action ends.
 fn PlainNetwork.act(edit self, sender: RadioId, start: Int, stop: Int) -> Int {
   clock = @clocks[sender]
+  @radios[sender].set_weight(@weight_of(sender, start))
   (kind, end): (Kind, Int) = match @radios[sender].act(clock.reading(start)) {
     :listen(until) => return clock.time_of(until)
     :send_data(until) => (:data, min(clock.time_of(until), stop))
@@ -58,6 +59,12 @@ fn PlainNetwork.act(edit self, sender: RadioId, start: Int, stop: Int) -> Int {
 
   @begun.push(Transmission { sender, kind, start, end })
   end
+}
+
+fn PlainNetwork.weight_of(self, id: RadioId, now: Int) -> Weight {
+  station = @layout.stations[id]
+  latest = station.changes.map(change => change.at).filter(at => at <= now).max()
+  station.changes.last_where(change => change.at == latest)?.weight else station.weight else 1
 }
 
 fn PlainNetwork.deliver(edit self, sent: Transmission) -> Outcome {

@@ -4,7 +4,9 @@ import random
 import ./slots {
   Length, Phase, Slot, are_apart, covers, cycle, distance, is_inside, no_slot, phase_of,
 }
-import ./turns { RadioId, Turn, gaps_around, give_way, is_clear_of, keeps_all_it_can }
+import ./turns {
+  RadioId, Turn, Weight, default_weight, gaps_around, give_way, is_clear_of, keeps_all_it_can,
+}
 
 // A beacon has to be short enough to move around in.
 pub type BeaconLength = Int where 1 <= it <= cycle / 20
@@ -62,6 +64,8 @@ pub type Radio {
   has_place: Bool,  // If it hasn't, it only listens, and will choose one at `next_beacon`.
   pub readonly next_beacon: Int,
   pub readonly slot: Slot = no_slot,
+  weight: Weight = default_weight,       // as of the last beacon
+  next_weight: Weight = default_weight,  // from the next beacon on
   neighbors: Map<RadioId, Neighbor> = Map(),
   last_beacon: Slot = no_slot,  // with a margin at each end
   noise: List<Slot> = [],       // since the last beacon
@@ -125,6 +129,13 @@ pub fn Radio.eager(id: RadioId, config: Config, take rng: random.Rng, now: Int) 
   Radio { ..Radio.new(id, config, rng, now), has_place: true, next_beacon: now }
 }
 
+// The radio takes up the weight at its next beacon.
+pub fn Radio.set_weight(edit self, weight: Weight) {
+  claim identical(self, Radio { ..old self, next_weight: weight })
+
+  @next_weight = weight
+}
+
 // Takes in a beacon that began at `began_at`, and at once gives up any time that it says is taken.
 pub fn Radio.hear(edit self, beacon: Beacon, began_at: Int) {
   spec sender = beacon.turn.radio
@@ -168,6 +179,7 @@ pub fn Radio.hear(edit self, beacon: Beacon, began_at: Int) {
     })
 
   claim @next_beacon == old @next_beacon and @has_place == old @has_place
+  claim @weight == old @weight and @next_weight == old @next_weight
   claim is_inside(@slot, old @slot)
   claim if @neighbors.get(sender) is some(heard) and respects(old @slot, heard) {
     @slot == old @slot
@@ -259,6 +271,14 @@ pub fn Radio.act(edit self, now: Int) -> Action {
       and every _, known in @neighbors { beacon.overheard.has(known.turn.shifted(phase_of(-now))) }
   }
 
+  // Each beacon takes up the latest weight and announces it. A radio of weight 0 sends no data.
+  claim @next_weight == old @next_weight
+  claim if result is :send_beacon(_, beacon) {
+    @weight == @next_weight and beacon.turn.weight == @weight
+  }
+
+  claim if result is :send_data(_) { @weight > 0 }
+
   // Noise is reported once, and a collision excuses only one move. No data goes out in a pause.
   claim if result is :send_beacon(_, beacon) {
     beacon.noise == (old @noise).map(noise => noise.shifted(phase_of(-now))) and @is_calm()
@@ -312,6 +332,7 @@ pub fn Radio.act(edit self, now: Int) -> Action {
   }
 
   @neighbors.retain((_, neighbor) => now - neighbor.heard_at <= @config.patience * cycle)
+  @weight = @next_weight
   @plan_next_turn(now)
   beacon = @beacon(now)
   @start_listening_for_noise(now)
@@ -348,6 +369,7 @@ fn Radio.act_between_beacons(self, now: Int) -> Action {
     every time in now..until { @may_send_data_at(phase_of(time)) }
   }
 
+  if @weight == 0 { return :listen(@next_beacon) }
   if now < @paused_until { return :listen(min(@paused_until, @next_beacon)) }
   usable = @confirmed_slot().trimmed(@config.guard)
   if usable.length == 0 { return :listen(@next_beacon) }
@@ -497,8 +519,9 @@ fn Radio.start_listening_for_noise(edit self, now: Int) {
 
 fn Radio.beacon(self, now: Int) -> Beacon {
   origin = phase_of(-now)
+  turn = Turn { radio: @id, beacon: phase_of(@next_beacon), slot: @slot, weight: @weight }
   Beacon {
-    turn: Turn { radio: @id, beacon: phase_of(@next_beacon), slot: @slot }.shifted(origin),
+    turn: turn.shifted(origin),
     overheard: @neighbors.map((_, neighbor) => neighbor.turn.shifted(origin)),
     noise: @noise.map(noise => noise.shifted(origin)),
   }

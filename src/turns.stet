@@ -12,14 +12,15 @@ pub type Weight = Int where 0 <= it <= 100
 
 pub const default_weight = 1
 
-// When a radio's next beacon starts, and the slot that it claims around that beacon.
-pub data Turn { radio: RadioId, beacon: Phase, slot: Slot }
+// When a radio's next beacon starts, the slot that it claims around that beacon, and its weight.
+pub data Turn { radio: RadioId, beacon: Phase, slot: Slot, weight: Weight = default_weight }
 
 pub fn Turn.shifted(self, ticks: Phase) -> Turn {
   claim result.radio == @radio and result.beacon == (@beacon + ticks).floor_mod(cycle)
   claim every time: Int { covers(result.slot, time + ticks) == covers(@slot, time) }
+  claim result.weight == @weight
 
-  Turn { radio: @radio, beacon: phase_of(@beacon + ticks), slot: @slot.shifted(ticks) }
+  Turn { ..self, beacon: phase_of(@beacon + ticks), slot: @slot.shifted(ticks) }
 }
 
 // The time back to the beacon just before a radio's own, and on to the one just after it.
