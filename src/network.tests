@@ -1,22 +1,13 @@
 import ./layouts { Link, Miss, Station }
 import ./plain_network
-import ./samples { add_any_weights, any_busy_layout, any_links, any_setup, outcomes_of }
+import ./samples {
+  add_any_weights, any_busy_layout, any_links, any_setup, collisions_since, data_in, outcomes_of,
+}
 import ./slots { Slot, no_slot, phase_of }
 import ./turns { Turn }
 
 fn run(layout_text: Str, setup: Setup) -> List<Outcome> {
   outcomes_of(layouts.parse(layout_text), setup)
-}
-
-fn collisions_since(outcomes: [Outcome], first_cycle: Int) -> Int {
-  outcomes.count(each => each.collision is not none and each.sent.start >= first_cycle * cycle)
-}
-
-// The ticks of data that a radio sent in one cycle.
-fn data_in(outcomes: [Outcome], sender: RadioId, number: Int) -> Int {
-  outcomes.filter(each => each.sent.sender == sender and each.sent.kind is :data).sum(each => {
-    max(min(each.sent.end, (number + 1) * cycle) - max(each.sent.start, number * cycle), 0)
-  })
 }
 
 // Whether the radio has one of `parts` equal turns, less its beacon and guards, to within 0.1%.

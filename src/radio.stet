@@ -1,6 +1,7 @@
 // The rules that each radio follows. A radio knows only its own clock and the beacons that it
 // hears, so every time and phase here is on that clock, except inside a Beacon.
 import random
+import ./shares { Sharing }
 import ./slots {
   Length, Phase, Slot, are_apart, covers, cycle, distance, is_inside, no_slot, phase_of,
 }
@@ -403,6 +404,11 @@ fn Radio.rivals(self) -> List<Turn> {
   rivals
 }
 
+// This is none while every weight that the radio knows of is the same as its own.
+fn Radio.sharing(self, rivals: [Turn]) -> Sharing? {
+  shares.by_weight(@id, @weight, @config.beacon_length, @config.guard, rivals)
+}
+
 // One nudge from a random phase lands in the middle half of a gap, and most likely of a wide one.
 fn Radio.choose_first_beacon(edit self, now: Int) {
   guess = @rng.below(cycle)
@@ -430,9 +436,11 @@ fn Radio.plan_next_turn(edit self, now: Int) {
   // After its survey, a radio with a rival claims all of its fair slot that it can, and no more.
   // Until its neighbors have all heard of it, that's only the part that it already has.
   spec known_rivals = (old self).rivals()
+  spec known_sharing = (old self).sharing(known_rivals)
   claim if now >= @survey_ends
       and gaps_around(@id, phase_of(@next_beacon), known_rivals) is some(gaps) {
-    share = gaps.fair_slot(phase_of(@next_beacon), @config.beacon_length)
+    share = known_sharing?.fair_slot(phase_of(@next_beacon), known_rivals)
+      else gaps.fair_slot(phase_of(@next_beacon), @config.beacon_length)
     allowed = if (old self).is_known_to_neighbors() {
       share
     } else {
@@ -445,7 +453,8 @@ fn Radio.plan_next_turn(edit self, now: Int) {
 
   // With no noise, the beacon moves only the way that it's nudged, and no farther.
   claim if (old self).is_calm() and gaps_around(@id, phase_of(now), known_rivals) is some(gaps) {
-    min(gaps.nudge(), 0) <= @next_beacon - now - cycle <= max(gaps.nudge(), 0)
+    nudge = known_sharing?.nudge(phase_of(now), known_rivals) else gaps.nudge()
+    min(nudge, 0) <= @next_beacon - now - cycle <= max(nudge, 0)
   }
 
   claim if not old @has_collided {
@@ -455,12 +464,15 @@ fn Radio.plan_next_turn(edit self, now: Int) {
   }
 
   rivals = @rivals()
-  move = @choose_move(phase_of(now), rivals)
+  sharing = @sharing(rivals)
+  move = @choose_move(phase_of(now), rivals, sharing)
   @next_beacon = now + cycle + move
   beacon = phase_of(@next_beacon)
 
   // A radio that's alone has nobody to send to, so it claims nothing.
-  fair = gaps_around(@id, beacon, rivals)?.fair_slot(beacon, @config.beacon_length) else no_slot
+  fair = sharing?.fair_slot(beacon, rivals)
+    else gaps_around(@id, beacon, rivals)?.fair_slot(beacon, @config.beacon_length)
+    else no_slot
   wanted = if @is_known_to_neighbors() { fair } else { fair.within(@slot, beacon) }
   @slot = if now < @survey_ends { no_slot } else { give_way(wanted, beacon, rivals) }
   prove is_clear_of(@slot, rivals)  // And `rivals` has every turn that the radio knows of.
@@ -471,14 +483,15 @@ fn Radio.plan_next_turn(edit self, now: Int) {
 }
 
 // How much later than a cycle from now the next beacon should be.
-fn Radio.choose_move(edit self, beacon: Phase, rivals: [Turn]) -> Int {
+fn Radio.choose_move(edit self, beacon: Phase, rivals: [Turn], sharing: Sharing?) -> Int {
   claim -max_move <= result <= max_move
   claim if not rivals.is_empty() and not @has_collided {
     every _, known in @neighbors { @config.may_move(@slot, known, beacon, result) }
   }
 
   claim if @is_calm() and gaps_around(@id, beacon, rivals) is some(around) {
-    min(around.nudge(), 0) <= result <= max(around.nudge(), 0)
+    wanted = sharing?.nudge(beacon, rivals) else around.nudge()
+    min(wanted, 0) <= result <= max(wanted, 0)
   }
 
   // A radio that hears nobody may be in lockstep with everybody.
@@ -497,7 +510,11 @@ fn Radio.choose_move(edit self, beacon: Phase, rivals: [Turn]) -> Int {
   // Beacons that are on top of each other see the same midpoint, so only chance can part them. Any
   // noise is a reason to try, since the neighbors who could say so may be colliding too.
   jitter = if @has_collided or not @noise.is_empty() { @rng.between(-spread, spread) } else { 0 }
-  (gaps.nudge() + jitter).clamp(earliest, latest)
+  weighted = sharing else return (gaps.nudge() + jitter).clamp(earliest, latest)
+
+  // A light radio may have far to go in a small slot. If it moved through all of its room in each
+  // cycle, it would have none left for data until it arrived.
+  (weighted.nudge(beacon, rivals) + jitter).clamp(3 * earliest / 4, 3 * latest / 4)
 }
 
 fn Radio.choose_jump(edit self, beacon: Phase, rivals: [Turn]) -> Int {

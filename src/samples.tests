@@ -3,12 +3,23 @@ import random
 import ./layouts { Change, Layout, Link, Miss, Station }
 import ./network { Network, Outcome, Setup }
 import ./slots { cycle }
-import ./turns { Weight }
+import ./turns { RadioId, Weight }
 
 pub fn outcomes_of(layout: Layout, setup: Setup) -> List<Outcome> {
   var network = Network.new(layout, setup), outcomes = List<Outcome>()
   while network.next_outcome() is some(outcome) { outcomes.push(outcome) }
   outcomes
+}
+
+pub fn collisions_since(outcomes: [Outcome], first_cycle: Int) -> Int {
+  outcomes.count(each => each.collision is not none and each.sent.start >= first_cycle * cycle)
+}
+
+// The ticks of data that a radio sent in one cycle.
+pub fn data_in(outcomes: [Outcome], sender: RadioId, number: Int) -> Int {
+  outcomes.filter(each => each.sent.sender == sender and each.sent.kind is :data).sum(each => {
+    max(min(each.sent.end, (number + 1) * cycle) - max(each.sent.start, number * cycle), 0)
+  })
 }
 
 // Radios that all wake at 0, linked as sparsely or as densely as chance has it. The first two are

@@ -27,7 +27,7 @@ pub fn Turn.shifted(self, ticks: Phase) -> Turn {
 pub data Gaps { before: Length, after: Length }
 
 // If two beacons tie, the lower id counts as first, so that both radios agree on their order.
-fn time_until(rival: Turn, radio: RadioId, beacon: Phase) -> Length {
+pub fn time_until(rival: Turn, radio: RadioId, beacon: Phase) -> Length {
   if rival.beacon == beacon and rival.radio < radio {
     cycle
   } else {
