@@ -6,7 +6,8 @@ import ./slots {
   Length, Phase, Slot, are_apart, covers, cycle, distance, is_inside, no_slot, phase_of,
 }
 import ./turns {
-  RadioId, Turn, Weight, default_weight, gaps_around, give_way, is_clear_of, keeps_all_it_can,
+  RadioId, Roster, Turn, Weight, default_weight, gaps_around, give_way, is_clear_of,
+  keeps_all_it_can,
 }
 
 // A beacon has to be short enough to move around in.
@@ -67,6 +68,7 @@ pub type Radio {
   pub readonly slot: Slot = no_slot,
   weight: Weight = default_weight,       // as of the last beacon
   next_weight: Weight = default_weight,  // from the next beacon on
+  roster: Roster = 0,
   neighbors: Map<RadioId, Neighbor> = Map(),
   last_beacon: Slot = no_slot,  // with a margin at each end
   noise: List<Slot> = [],       // since the last beacon
@@ -465,6 +467,7 @@ fn Radio.plan_next_turn(edit self, now: Int) {
 
   rivals = @rivals()
   sharing = @sharing(rivals)
+  @roster = sharing?.roster else 0
   move = @choose_move(phase_of(now), rivals, sharing)
   @next_beacon = now + cycle + move
   beacon = phase_of(@next_beacon)
@@ -536,7 +539,14 @@ fn Radio.start_listening_for_noise(edit self, now: Int) {
 
 fn Radio.beacon(self, now: Int) -> Beacon {
   origin = phase_of(-now)
-  turn = Turn { radio: @id, beacon: phase_of(@next_beacon), slot: @slot, weight: @weight }
+  turn = Turn {
+    radio: @id,
+    beacon: phase_of(@next_beacon),
+    slot: @slot,
+    weight: @weight,
+    roster: @roster,
+  }
+
   Beacon {
     turn: turn.shifted(origin),
     overheard: @neighbors.map((_, neighbor) => neighbor.turn.shifted(origin)),

@@ -72,7 +72,9 @@ pub fn any_setup(edit rng: random.Rng, cycles: Int) -> Setup {
 }
 
 // The extremes are the hardest, so they come up most.
-pub fn any_weight(edit rng: random.Rng) -> Weight { [0, 1, 100, rng.between(0, 100)][rng.below(4)] }
+pub fn any_weight(edit rng: random.Rng) -> Weight {
+  Weight([0, 1, 100, rng.between(0, 100)][rng.below(4)])
+}
 
 // Gives every radio a weight and up to three changes, which may tie or come after the run.
 pub fn add_any_weights(edit layout: Layout, edit rng: random.Rng, cycles: Int) {

@@ -1,14 +1,30 @@
 // Where a radio's beacon and slot belong when it knows of a weight that differs from its own. While
 // it doesn't, it follows the midpoint rule in turns.stet.
+import splitmix
 import ./slots { Length, Phase, Reach, Slot, cycle }
-import ./turns { Gaps, RadioId, Turn, Weight, time_until }
+import ./turns { Gaps, RadioId, Roster, Turn, Weight, time_until }
 
-// A beacon moves only inside its own slot, so even a radio of weight 0 needs room on each side of
-// it, or it would stand in the others' way. This is set aside before the rest goes by weight.
-const moving_room = cycle / 400
+// A beacon moves only inside its own slot, so even a radio of weight 0 needs leeway on each side of
+// it, or it would stand in the others' way.
+const moving_leeway = cycle / 400
+
+// In a group, spare time gives a beacon room to move, so it needs only enough to follow drift.
+const least_leeway = cycle / 2000
+
+// Radios that are all within two hops of each other, and of no others. Each can work out every
+// share.
+data Group { data_time: Length, total_weight: Size } where total_weight > 0
 
 // How one radio shares with the rivals that it knows of.
-pub type Sharing { radio: RadioId, weight: Weight, beacon_length: Length, guard: Length }
+pub type Sharing {
+  radio: RadioId,
+  weight: Weight,
+  beacon_length: Length,
+  guard: Length,
+  pub readonly roster: Roster,
+  leeway: Length = moving_leeway,
+  group: Group? = none,
+}
 
 // This is none if all the weights are equal.
 pub fn by_weight(
@@ -19,25 +35,50 @@ pub fn by_weight(
   rivals: [Turn],
 ) -> Sharing? {
   if rivals.all(rival => rival.weight == weight) { return none }
-  Sharing { radio, weight, beacon_length, guard }
-}
-
-// The first of two parts of `time`. Of that, `shared` goes in the ratio of `first` to `second`, and
-// the rest in halves.
-fn divide(time: Int, shared: Int, first: Int, second: Int) -> Int {
-  lead = if shared <= 0 or first == second {
-    0
-  } else {
-    shared * (first - second) / (first + second)
+  var weights = Map.of_pairs([(radio, weight)])
+  for rival in rivals {
+    edit known = weights.get_or_insert(rival.radio, 0)
+    known = max(known, rival.weight)
   }
 
-  (time + lead) / 2
+  roster = roster_of(weights.keys())
+  sharing = Sharing { radio, weight, beacon_length, guard, roster }
+  if rivals.any(rival => rival.roster != roster) { return sharing }
+
+  // The guard grows with drift.
+  leeway = (guard / 2).clamp(least_leeway, moving_leeway)
+  idle_time = 2 * leeway * weights.count((_, each) => each == 0)
+  data_time = max(cycle - weights.size * (beacon_length + 2 * guard) - idle_time, 0)
+  total_weight = weights.values().sum(each => Int(each))
+  Sharing { ..sharing, leeway, group: Group { data_time, total_weight } }
+}
+
+fn roster_of(radios: [RadioId]) -> Roster {
+  var checksum: Roster = 0
+  for radio in radios { checksum +%= u32.wrap(splitmix.mix(u64(radio + 1))) }
+  checksum
+}
+
+// What a radio needs on each side of its beacon, beyond its guard and leeway. In a group that's in
+// ticks, and elsewhere only its ratio to another's means anything.
+fn Sharing.need(self, weight: Weight) -> Size {
+  group = @group else return 100 * weight
+  max(group.data_time * weight / group.total_weight / 2 - @leeway, 0)
+}
+
+// The first of two parts of `time`. Each gets `least` if there's enough, and the rest goes by need.
+// In a group, time that neither needs goes in halves. It then passes through light radios as fast
+// as through heavy ones, on its way to a radio that's short.
+fn Sharing.divide(self, time: Size, least: Size, first: Size, second: Size) -> Size {
+  rest = time - 2 * least
+  if rest <= 0 or first == second { return time / 2 }
+  by_need = if @group is none { rest } else { min(rest, first + second) }
+  (time - by_need) / 2 + by_need * first / (first + second)
 }
 
 // Of the free time between the end of one beacon and the start of another, the later one's part.
 fn Sharing.lead_in(self, gap: Length, earlier: Weight, later: Weight) -> Length {
-  free = max(gap - @beacon_length, 0)
-  divide(free, free - 2 * (@guard + moving_room), later, earlier)
+  @divide(max(gap - @beacon_length, 0), @guard + @leeway, @need(later), @need(earlier))
 }
 
 // The slot that leaves every rival its part of the time between them. The nearest isn't enough to
@@ -58,20 +99,21 @@ data Spacing { gaps: Gaps, need: Int }
 
 // There's one for each rival. Where reports of it differ, the nearest and the heaviest count.
 fn Sharing.spacings(self, beacon: Phase, rivals: [Turn]) -> List<Spacing> {
-  // If two radios of weight 0 needed nothing, they'd only follow each other, and never make way. So
-  // between them they count as a hundredth of the heaviest rival.
+  // Outside a group, two radios of weight 0 that needed nothing would only follow each other, and
+  // never make way. So between them they need a hundredth of what the heaviest rival does.
   heaviest = rivals.max_by(rival => rival.weight)?.weight else return []
+  least_need = if @group is none { @need(heaviest) / 100 } else { 0 }
   var spacings = Map<RadioId, Spacing>()
   for rival in rivals {
     gap = time_until(rival, @radio, beacon)
     edit spacing = spacings.get_or_insert(rival.radio, Spacing {
       gaps: Gaps { before: cycle, after: cycle },
-      need: heaviest,
+      need: least_need,
     })
 
     spacing.gaps.before = min(spacing.gaps.before, cycle - gap)
     spacing.gaps.after = min(spacing.gaps.after, gap)
-    spacing.need = max(spacing.need, 100 * (@weight + rival.weight))
+    spacing.need = max(spacing.need, @need(@weight) + @need(rival.weight))
   }
 
   spacings.values()
@@ -80,8 +122,8 @@ fn Sharing.spacings(self, beacon: Phase, rivals: [Turn]) -> List<Spacing> {
 // The move that would give the gaps to these two rivals their shares of the time between them.
 fn Sharing.move_between(self, earlier: Spacing, later: Spacing) -> Int {
   span = earlier.gaps.before + later.gaps.after
-  shared = span - 2 * (@beacon_length + 2 * (@guard + moving_room))
-  divide(span, shared, earlier.need, later.need) - earlier.gaps.before
+  least = @beacon_length + 2 * (@guard + @leeway)
+  @divide(span, least, earlier.need, later.need) - earlier.gaps.before
 }
 
 // How much later the beacon should be. It aims between the rivals that press it hardest from each

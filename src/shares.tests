@@ -1,7 +1,8 @@
 import random
-import ./layouts { Change, Layout, Miss }
-import ./network { Outcome, Setup }
+import ./layouts { Change, Layout, Link, Miss }
+import ./network { Network, Outcome, Setup }
 import ./samples { any_links, any_weight, collisions_since, data_in, outcomes_of }
+import ./slots { no_slot }
 
 // The command's default settings.
 fn usual(cycles: Int, seed: Int) -> Setup { Setup { cycles, seed, max_drift: 20 } }
@@ -75,4 +76,72 @@ test "any weights settle, and changing them causes no collision, even with a mis
   expect outcomes.sum(each => each.missed_by) == 1
   expect collisions_since(outcomes, 40) == 0
   expect_turns(layout, outcomes, 120, 140)
+}
+
+// The ticket's shares, in the last ten cycles, for radios with these weights that are all within
+// two hops. Each is allowed a fifth of a point, and a tenth for each radio of weight 0.
+fn expect_shares(layout: Layout, setup: Setup, weights: [Int]) {
+  left = cycle - weights.size * (2000 + 2 * Network.new(layout, setup).config.guard)
+  tolerance = 1000 * (2 + weights.count(weight => weight == 0))
+  from = setup.cycles - 10
+  outcomes = outcomes_of(layout, setup).filter(each => each.sent.end > from * cycle)
+  expect collisions_since(outcomes, from) == 0
+  for id, weight in weights {
+    share = if weight == 0 { 0 } else { left * weight / weights.sum() }
+    for number in from..setup.cycles {
+      sent = data_in(outcomes, id, number)
+      expect (sent > 0) == (weight > 0) and (sent - share).abs() <= tolerance
+    }
+  }
+}
+
+test "radios within two hops share by weight after a wake, a departure and changes" (seed: u32) {
+  var rng = random.new(seed)
+  size = rng.between(2, 10)
+  var layout = any_links(edit rng, size + 1)
+  for id in 1..=size { layout.links[(0, id)] = Link {} }
+  layout.stations[size].leaves = rng.between(1, 100 * cycle)
+  layout.stations[rng.below(size)].wakes = rng.below(100 * cycle)
+  for edit station in layout.stations {
+    station.weight = any_weight(edit rng)
+    station.changes = [Change { weight: any_weight(edit rng), at: rng.below(100 * cycle) }]
+  }
+
+  weights = layout.stations[..size].map(station => Int(station.changes[0].weight))
+  expect_shares(layout, usual(600, seed), weights)
+}
+
+test "nearly the whole cycle passes from one radio to another, through eight light ones" {
+  light = each(0, 1)
+  star = "link s a\nlink s b\nchain t s u\nchain v s w\nchain x s y\nlink s z"
+  layout = layouts.parse("""
+    radio a weight=100
+    radio b
+    radio s t u v w x y z weight={light}
+    {each("link a b s t u v w x y z", star)}
+    change a weight=1 at=200
+    change b weight=100 at=200
+    """)
+  expect_shares(layout, usual(700, each(0..5)), [1, 100] + List.filled(8, light))
+}
+
+test "fair slots never overlap, and a pair's fill the cycle exactly" (
+  places: List<(Phase, Weight)>,
+  guard: u16,
+  is_group: Bool,
+) {
+  var all = List<Turn>()
+  for (beacon, weight) in places {
+    all.push(Turn { radio: all.size, beacon, slot: no_slot, weight })
+  }
+
+  roster = if is_group { roster_of(all.map(turn => turn.radio)) } else { 0 }
+  for edit turn in all { turn.roster = roster }
+  fair = all.filter_map(turn => {
+    rivals = all.filter(other => other.radio != turn.radio)
+    by_weight(turn.radio, turn.weight, 2000, guard, rivals)?.fair_slot(turn.beacon, rivals)
+  })
+
+  for i, slot in fair { expect not fair[..i].any(other => other.overlaps(slot)) }
+  if fair.size == 2 { expect fair[0].length + fair[1].length == cycle }
 }

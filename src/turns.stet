@@ -8,17 +8,27 @@ import ./slots {
 pub type RadioId = Size
 
 // How much of the cycle a radio asks for, next to its rivals.
-pub type Weight = Int where 0 <= it <= 100
+pub type Weight = u8 where it <= 100
 
-pub const default_weight = 1
+pub const default_weight: Weight = 1
+
+// A checksum of the ids of a radio and all its rivals. It only guides how time is shared, so a
+// false match can't make slots overlap. A radio that knows only equal weights sends 0.
+pub type Roster = u32
 
 // When a radio's next beacon starts, the slot that it claims around that beacon, and its weight.
-pub data Turn { radio: RadioId, beacon: Phase, slot: Slot, weight: Weight = default_weight }
+pub data Turn {
+  radio: RadioId,
+  beacon: Phase,
+  slot: Slot,
+  weight: Weight = default_weight,
+  roster: Roster = 0,
+}
 
 pub fn Turn.shifted(self, ticks: Phase) -> Turn {
   claim result.radio == @radio and result.beacon == (@beacon + ticks).floor_mod(cycle)
   claim every time: Int { covers(result.slot, time + ticks) == covers(@slot, time) }
-  claim result.weight == @weight
+  claim result.weight == @weight and result.roster == @roster
 
   Turn { ..self, beacon: phase_of(@beacon + ticks), slot: @slot.shifted(ticks) }
 }
