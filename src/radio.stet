@@ -540,7 +540,7 @@ fn Radio.start_listening_for_noise(edit self, now: Int) {
 fn Radio.beacon(self, now: Int) -> Beacon {
   origin = phase_of(-now)
   turn = Turn {
-    radio: @id,
+    radio: u32(@id),
     beacon: phase_of(@next_beacon),
     slot: @slot,
     weight: @weight,

@@ -10,7 +10,11 @@ const unclaimed = Turn { radio: 0, beacon: 0, slot: no_slot }
 
 // A turn whose beacon is at `beacon`, and whose slot reaches 100,000 ticks to each side of it.
 fn turn_at(radio: RadioId, beacon: Phase) -> Turn {
-  Turn { radio, beacon, slot: Slot { start: phase_of(beacon - 100_000), length: 200_000 } }
+  Turn {
+    radio: u32(radio),
+    beacon,
+    slot: Slot { start: phase_of(beacon - 100_000), length: 200_000 },
+  }
 }
 
 // Delivers a beacon that began at `began_at`. The turns are given on the hearer's clock.

@@ -55,7 +55,7 @@ pub fn by_weight(
 
 fn roster_of(radios: [RadioId]) -> Roster {
   var checksum: Roster = 0
-  for radio in radios { checksum +%= u32.wrap(splitmix.mix(u64(radio + 1))) }
+  for radio in radios { checksum +%= u16.wrap(splitmix.mix(u64(radio + 1))) }
   checksum
 }
 

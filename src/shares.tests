@@ -132,10 +132,10 @@ test "fair slots never overlap, and a pair's fill the cycle exactly" (
 ) {
   var all = List<Turn>()
   for (beacon, weight) in places {
-    all.push(Turn { radio: all.size, beacon, slot: no_slot, weight })
+    all.push(Turn { radio: u32(all.size), beacon, slot: no_slot, weight })
   }
 
-  roster = if is_group { roster_of(all.map(turn => turn.radio)) } else { 0 }
+  roster = if is_group { roster_of(all.map(turn => RadioId(turn.radio))) } else { 0 }
   for edit turn in all { turn.roster = roster }
   fair = all.filter_map(turn => {
     rivals = all.filter(other => other.radio != turn.radio)

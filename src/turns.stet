@@ -14,13 +14,14 @@ pub const default_weight: Weight = 1
 
 // A checksum of the ids of a radio and all its rivals. It only guides how time is shared, so a
 // false match can't make slots overlap. A radio that knows only equal weights sends 0.
-pub type Roster = u32
+pub type Roster = u16
 
 // When a radio's next beacon starts, the slot that it claims around that beacon, and its weight.
+// A room of n radios holds n³ of these, so the last three fields are narrow enough to share a word.
 pub data Turn {
-  radio: RadioId,
   beacon: Phase,
   slot: Slot,
+  radio: u32,
   weight: Weight = default_weight,
   roster: Roster = 0,
 }

@@ -1,6 +1,8 @@
 import ./slots { no_slot }
 
-fn turn_at(radio: RadioId, beacon: Phase) -> Turn { Turn { radio, beacon, slot: no_slot } }
+fn turn_at(radio: RadioId, beacon: Phase) -> Turn {
+  Turn { radio: u32(radio), beacon, slot: no_slot }
+}
 
 expect gaps_around(0, 5, []) is none
 
