@@ -109,6 +109,27 @@ test "a layout that's missing or wrong is refused" with scenarios {
   })
 }
 
+test "a wrong weight or change is a mistake in the layout" with scenarios {
+  (input, message) = each(
+    (
+      "radio a weight=100\nradio b weight=101\nlink a b\n",
+      "line 2: weight must be a whole number from 0 to 100",
+    ),
+    (
+      "radio a b\nlink a b\nchange a weight=2\n",
+      "line 3: expected change NAME... weight=N at=CYCLE",
+    ),
+    (
+      "radio a\nchange a camera weight=2 at=5\nradio camera\n",
+      "line 2: no earlier line has a radio named camera",
+    ),
+  )
+  with_tool(() => {
+    expect run_command("-", input: input)
+      == CommandResult { exit_code: 1, stderr: "radios: {message}\n" }
+  })
+}
+
 test "a reader that goes away ends the tool with 141" with scenarios {
   with_tool(() => {
     process = start_command("trio")
