@@ -1,7 +1,7 @@
 // Where a radio's beacon and slot belong when it knows of a weight that differs from its own. While
 // it doesn't, it follows the midpoint rule in turns.stet.
 import splitmix
-import ./slots { Length, Phase, Reach, Slot, cycle }
+import ./slots { Length, Phase, Reach, Slot, covers, cycle }
 import ./turns { Gaps, RadioId, Roster, Turn, Weight, time_until }
 
 // A beacon moves only inside its own slot, so even a radio of weight 0 needs leeway on each side of
@@ -10,6 +10,8 @@ const moving_leeway = cycle / 400
 
 // In a group, spare time gives a beacon room to move, so it needs only enough to follow drift.
 const least_leeway = cycle / 2000
+
+type Leeway = Int where least_leeway <= it <= moving_leeway
 
 // Radios that are all within two hops of each other, and of no others. Each can work out every
 // share.
@@ -22,7 +24,7 @@ pub type Sharing {
   beacon_length: Length,
   guard: Length,
   pub readonly roster: Roster,
-  leeway: Length = moving_leeway,
+  leeway: Leeway = moving_leeway,
   group: Group? = none,
 }
 
@@ -34,6 +36,14 @@ pub fn by_weight(
   guard: Length,
   rivals: [Turn],
 ) -> Sharing? {
+  claim (result is none) == every rival in rivals { rival.weight == weight }
+  claim if result is some(made) {
+    made.radio == radio
+      and made.weight == weight
+      and made.beacon_length == beacon_length
+      and made.guard == guard
+  }
+
   if rivals.all(rival => rival.weight == weight) { return none }
   var weights = Map.of_pairs([(radio, weight)])
   for rival in rivals {
@@ -70,6 +80,19 @@ fn Sharing.need(self, weight: Weight) -> Size {
 // In a group, time that neither needs goes in halves. It then passes through light radios as fast
 // as through heavy ones, on its way to a radio that's short.
 fn Sharing.divide(self, time: Size, least: Size, first: Size, second: Size) -> Size {
+  // No need is so great that it takes the other's least.
+  claim min(least, time / 2) <= result <= time - min(least, time / 2)
+
+  // Unless a group has time to spare, the rest is shared in proportion, to within a tick.
+  claim if first + second > 0
+      and time >= 2 * least
+      and (@group is none or time - 2 * least <= first + second) {
+    ((result - least) * (first + second) - (time - 2 * least) * first).abs() < first + second
+  }
+
+  // If there's time for both needs, both are met.
+  claim if time >= 2 * least + first + second { least + first <= result <= time - least - second }
+
   rest = time - 2 * least
   if rest <= 0 or first == second { return time / 2 }
   by_need = if @group is none { rest } else { min(rest, first + second) }
@@ -81,17 +104,66 @@ fn Sharing.lead_in(self, gap: Length, earlier: Weight, later: Weight) -> Length 
   @divide(max(gap - @beacon_length, 0), @guard + @leeway, @need(later), @need(earlier))
 }
 
+// Whether the beacon is at least `gap` from every rival's, on both sides.
+spec fn Sharing.is_spaced(self, beacon: Phase, rivals: [Turn], gap: Int) -> Bool {
+  every rival in rivals { gap <= time_until(rival, @radio, beacon) <= cycle - gap }
+}
+
 // The slot that leaves every rival its part of the time between them. The nearest isn't enough to
 // go by, since a heavier one just beyond it may be no rival of that one's.
 pub fn Sharing.fair_slot(self, beacon: Phase, rivals: [Turn]) -> Slot {
-  var before: Length = cycle, after: Length = cycle
-  for rival in rivals {
-    gap = time_until(rival, @radio, beacon)
-    before = min(before, @lead_in(cycle - gap, rival.weight, @weight))
-    after = min(after, gap - @lead_in(gap, @weight, rival.weight))
+  require not rivals.is_empty()
+
+  // However heavy the rivals, it has the beacon, and on each side a guard and 500 ticks for data,
+  // if their beacons leave room for them to have as much.
+  spec margin = @guard + 500
+  claim if @is_spaced(beacon, rivals, @beacon_length + 2 * margin) {
+    every time in beacon - margin..beacon + @beacon_length + margin { covers(result, time) }
   }
 
-  Slot.around(beacon, Reach { before, after })
+  Slot.around(beacon, @fair_reach(beacon, rivals))
+}
+
+// The slot that the radio would have if this were its only rival.
+fn Sharing.reach_beside(self, beacon: Phase, rival: Turn) -> Reach {
+  gap = time_until(rival, @radio, beacon)
+  Reach {
+    before: @lead_in(cycle - gap, rival.weight, @weight),
+    after: gap - @lead_in(gap, @weight, rival.weight),
+  }
+}
+
+fn Sharing.fair_reach(self, beacon: Phase, rivals: [Turn]) -> Reach {
+  require not rivals.is_empty()
+  claim every rival in rivals {
+    result.before <= @reach_beside(beacon, rival).before
+      and result.after <= @reach_beside(beacon, rival).after
+  }
+
+  // It gives up no tick that isn't some rival's part.
+  claim any rival in rivals { result.before == @reach_beside(beacon, rival).before }
+  claim any rival in rivals { result.after == @reach_beside(beacon, rival).after }
+
+  first = @reach_beside(beacon, rivals[0])
+  var before = first.before, after = first.after
+  for rival in rivals {
+    reach = @reach_beside(beacon, rival)
+    before = min(before, reach.before)
+    after = min(after, reach.after)
+  }
+
+  Reach { before, after }
+}
+
+// Two rivals that agree on their beacons, their weights and any group divide the cycle between them
+// exactly: each tick is in the part of one of them, and none is in both.
+pub proof fn parts_fill_the_cycle(ours: Sharing, own: Turn, rival: Turn) {
+  require own.radio == ours.radio, own.weight == ours.weight, rival.radio != own.radio
+
+  spec theirs = Sharing { ..ours, radio: rival.radio, weight: rival.weight }
+  spec our_part = Slot.around(own.beacon, ours.reach_beside(own.beacon, rival))
+  spec their_part = Slot.around(rival.beacon, theirs.reach_beside(rival.beacon, own))
+  claim every time: Int { covers(our_part, time) != covers(their_part, time) }
 }
 
 // The time back to one rival's beacon and on to it, and how much the two radios need between them.
