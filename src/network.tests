@@ -1,7 +1,8 @@
 import ./layouts { Link, Miss, Station }
 import ./plain_network
 import ./samples {
-  add_any_weights, any_busy_layout, any_links, any_setup, collisions_since, data_in, outcomes_of,
+  add_any_weights, any_busy_layout, any_links, any_setup, collisions_since, data_in, every_miss,
+  outcomes_of,
 }
 import ./slots { Slot, no_slot, phase_of }
 import ./turns { Turn }
@@ -365,14 +366,21 @@ test "whichever beacon is missed, nobody claims time that a neighbor may use" (s
     span = [2, 3, 10][rng.below(3)]
     var layout = any_staggered_layout(edit rng, span)
     setup = Setup { cycles: span + 7, seed: rng.below(1_000_000), max_drift: 100, patience: 3 }
-    for Outcome { sent, .. } in outcomes_of(layout, setup)
-        .filter(each => each.sent.kind is :beacon) {
-      for listener in 0..layout.stations.size {
-        if not layout.links.has(pair(listener, sent.sender)) { continue }
-        layout.misses = [Miss { listener, sender: sent.sender, at: sent.start }]
-        expect_no_usable_time_claimed(layout, setup)
-      }
+    for miss in every_miss(layout, setup) {
+      layout.misses = [miss]
+      expect_no_usable_time_claimed(layout, setup)
     }
+  }
+}
+
+test "nor does a weight let anyone claim it" (seed: u32) {
+  var rng = random.new(seed)
+  var layout = any_staggered_layout(edit rng, 3)
+  add_any_weights(edit layout, edit rng, 14)
+  setup = Setup { cycles: 16, seed, max_drift: 100, patience: 3 }
+  for miss in every_miss(layout, setup) {
+    layout.misses = [miss]
+    expect_no_usable_time_claimed(layout, setup)
   }
 }
 

@@ -22,6 +22,20 @@ pub fn data_in(outcomes: [Outcome], sender: RadioId, number: Int) -> Int {
   })
 }
 
+// Each way in which one beacon of a run could be missed.
+pub fn every_miss(layout: Layout, setup: Setup) -> List<Miss> {
+  var misses = List<Miss>()
+  for Outcome { sent, .. } in outcomes_of(layout, setup) {
+    for listener in 0..layout.stations.size {
+      if sent.kind is :beacon and layout.links.has(layouts.pair(listener, sent.sender)) {
+        misses.push(Miss { listener, sender: sent.sender, at: sent.start })
+      }
+    }
+  }
+
+  misses
+}
+
 // Radios that all wake at 0, linked as sparsely or as densely as chance has it. The first two are
 // always linked.
 pub fn any_links(edit rng: random.Rng, size: Int) -> Layout {

@@ -1,7 +1,7 @@
 import random
 import ./layouts { Change, Layout, Link, Miss }
 import ./network { Network, Outcome, Setup }
-import ./samples { any_links, any_weight, collisions_since, data_in, outcomes_of }
+import ./samples { any_links, any_weight, collisions_since, data_in, every_miss, outcomes_of }
 import ./slots { no_slot }
 
 // The command's default settings.
@@ -76,6 +76,24 @@ test "any weights settle, and changing them causes no collision, even with a mis
   expect outcomes.sum(each => each.missed_by) == 1
   expect collisions_since(outcomes, 40) == 0
   expect_turns(layout, outcomes, 120, 140)
+}
+
+test "weights that swing to their extremes cause no collision, whichever beacon is missed" {
+  links = each("link a b c d", "chain a b c\nlink b d", "chain a b c d")
+  var layout = layouts.parse("""
+    radio a weight=100
+    radio b weight=0
+    radio c d
+    {links}
+    change a weight=0 at=30
+    change c weight=100 at=30
+    change a b weight=100 at=33
+    """)
+  setup = usual(45, each(0..4))
+  for miss in every_miss(layout, setup).filter(each => each.at >= 29 * cycle) {
+    layout.misses = [miss]
+    expect collisions_since(outcomes_of(layout, setup), 20) == 0
+  }
 }
 
 // The ticket's shares, in the last ten cycles, for radios with these weights that are all within

@@ -24,6 +24,11 @@ awk 'BEGIN {
 "$PROGRAM" grid --cycles 60 --loss 10 > out
 expect_settled 30 2500
 
+# Once that square has settled, a fifth of its radios go to weight 0, and a fifth to 100.
+awk '/^radio/ && ++n % 5 < 2 { print "change " $2 " weight=" n % 5 * 100 " at=35" }' grid > changes
+cat grid changes | "$PROGRAM" - --cycles 60 > out
+expect_settled 30 2000
+
 names=$(seq -f 'r%g' 100 | tr '\n' ' ')
 printf 'radio %s start=eager\nlink %s\n' "$names" "$names" > crowd
 "$PROGRAM" crowd --cycles 80 > out
