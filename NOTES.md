@@ -1,7 +1,9 @@
 # Notes
 
 ## Open questions
-None.
+- **May a share be rounded up?** The ticket asks for shares in proportion to weight, and also for a turn
+  for every radio. Among 30 radios a share can be 0.03% of the cycle, which leaves a beacon almost no room
+  to follow drift. We give at least 0.1%, which no share among ten radios is under by default.
 
 ## Rules that must always hold
 1. A radio never claims a data slot that overlaps one it knows of within two hops, whatever its weight.
@@ -37,6 +39,8 @@ The rest:
 - A change from before a radio wakes is in force at its first beacon.
 - A `change` line may name a radio twice.
 - `weight=1` counts as giving a weight, and so does a change after the run's end.
+- With unequal weights, a beacon moves through at most three quarters of its room in a cycle, so that its
+  radio can send data on the way. A first beacon and a jump aim between beacons without regard to weight.
 - For `due`, a link counts even if it loses every beacon.
 - Links work both ways, and don't change during a run. A later line's `loss` replaces an earlier one's.
 - Losses take only beacons, independently for each listener. A lost beacon is silence and not noise,
