@@ -1,24 +1,25 @@
 # Notes
 
 ## Open questions
-- **May a share be rounded up?** The ticket asks for shares in proportion to weight, and also for a turn
-  for every radio. Among 30 radios a share can be 0.03% of the cycle, which leaves a beacon almost no room
-  to follow drift. We give at least 0.1%, which no share among ten radios is under by default.
+None.
 
 ## Rules that must always hold
 1. A radio never claims a data slot that overlaps one it knows of within two hops, whatever its weight.
 2. Slot arithmetic is exact across the end of the cycle: no tick is gained, lost or shared there,
    whatever the weights.
 3. One missed beacon never causes a neighbor's time to be taken.
-4. Radios that wake together don't talk over one another forever. Each moves its beacon toward the
-   midpoint of the ones before and after it, or with unequal weights toward the point that gives each
-   its share, until everyone, even a newcomer, has a turn.
+4. Radios that wake together don't talk over one another forever. Each free one moves its beacon toward
+   the midpoint of the ones before and after it, or with unequal weights toward the point that gives
+   each its share, until everyone, even a newcomer, has a turn.
 5. The simulator tells the truth: it reports every collision and no others, counts each tick of
    airtime once, and gives the same run for the same input.
 6. However heavy its rivals, a radio with a neighbor and a weight above 0 comes to send data in every
    cycle, with default settings and up to 30 radios within two hops.
 7. In a settled network within those limits, changing weights causes no collision, even if a beacon
    is missed.
+8. A steady radio never moves its beacon just to even out the turns. While it knows of a neighbor, it
+   holds its place by its own clock.
+9. A layout with no steady radio prints the same report as it did before radios could be steady.
 
 ## Other rules
 The owner has settled these six readings of SPEC.md:
@@ -34,6 +35,8 @@ The owner has settled these six readings of SPEC.md:
   data a newcomer spoiled may jump out of its slot, now and then onto another radio's beacon.
 - Rule 4 needs room: the beacons within two hops may fill up to about a fifth of the cycle. A fuller
   layout still runs, and shows its collisions.
+
+The owner has also settled that a share may be rounded up to 0.1% of the cycle.
 
 The rest:
 - A change from before a radio wakes is in force at its first beacon.
