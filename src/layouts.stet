@@ -21,6 +21,7 @@ pub data Station {
   wakes: Time = 0,
   leaves: Time? = none,
   is_eager: Bool = false,
+  is_steady: Bool = false,
   weight: Weight? = none,
   changes: List<Change> = [],  // in the order of their lines
 }
@@ -126,8 +127,10 @@ fn Parser.add_radios(edit self, arguments: Arguments) {
       "leaves" => station.leaves = parse_time(key, value)
       "start" if value is "eager" | "listening" => station.is_eager = value == "eager"
       "start" => fail Problem { message: "start must be eager or listening" }
+      "place" if value is "steady" | "free" => station.is_steady = value == "steady"
+      "place" => fail Problem { message: "place must be steady or free" }
       "weight" => station.weight = parse_weight(value)
-      else => fail unknown_option(key, "drift, wakes, leaves, start or weight")
+      else => fail unknown_option(key, "drift, wakes, leaves, start, place or weight")
     }
   }
 

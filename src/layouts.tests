@@ -45,12 +45,16 @@ test "weights, and changes with their options in either order" {
   ]
 }
 
+expect parse("radio a b place=steady\nradio c place=free\nradio d").stations
+    .map(each => each.is_steady)
+  == [true, true, false, false]
+
 table Mistake | line: Str                   | message: Str {
   keyword     | "node c"                    | "expected radio, link, chain, miss or change, but found node"
   no_name     | "radio drift=1"             | "expected a name"
   same_name   | "radio a"                   | "there's already a radio named a"
   odd_name    | "radio c,d"                 | "a name may have only ASCII letters, digits, _ and -"
-  option      | "radio c loss=1"            | "expected drift, wakes, leaves, start or weight, but found loss="
+  option      | "radio c loss=1"            | "expected drift, wakes, leaves, start, place or weight, but found loss="
   repeat      | "radio c wakes=1 wakes=2"   | "wakes is given twice"
   drift       | "radio c drift=10001"       | "drift must be a whole number from -10000 to 10000"
   early       | "radio c wakes=-1"          | "wakes must be a number of cycles from 0 to 1000000000"
@@ -72,6 +76,12 @@ table Mistake | line: Str                   | message: Str {
   only_weight | "change a weight=1"         | "expected change NAME... weight=N at=CYCLE"
   only_time   | "change a at=1"             | "expected change NAME... weight=N at=CYCLE"
   extra       | "change a weight=1 at=1 x=" | "expected change NAME... weight=N at=CYCLE"
+  place       | "radio c place=fixed"       | "place must be steady or free"
+  no_place    | "radio c place="            | "place must be steady or free"
+  link_place  | "link a b place=steady"     | "expected loss, but found place="
+  chain_place | "chain a b place=free"      | "expected loss, but found place="
+  miss_place  | "miss a b at=1 place=free"  | "expected miss LISTENER SENDER at=CYCLE"
+  new_place   | "change a place=free at=5"  | "expected change NAME... weight=N at=CYCLE"
 }
 
 test "a mistake is reported with its line" {

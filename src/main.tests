@@ -109,7 +109,7 @@ test "a layout that's missing or wrong is refused" with scenarios {
   })
 }
 
-test "a wrong weight or change is a mistake in the layout" with scenarios {
+test "a wrong weight, change or place is a mistake in the layout" with scenarios {
   (input, message) = each(
     (
       "radio a weight=100\nradio b weight=101\nlink a b\n",
@@ -122,6 +122,14 @@ test "a wrong weight or change is a mistake in the layout" with scenarios {
     (
       "radio a\nchange a camera weight=2 at=5\nradio camera\n",
       "line 2: no earlier line has a radio named camera",
+    ),
+    (
+      "radio a\nradio gateway place=fixed\nlink a gateway\n",
+      "line 2: place must be steady or free",
+    ),
+    (
+      "radio a gateway\nlink a gateway\nchange gateway place=steady at=5\n",
+      "line 3: expected change NAME... weight=N at=CYCLE",
     ),
   )
   with_tool(() => {

@@ -93,6 +93,7 @@ pub fn Network.new(take layout: Layout, setup: Setup) -> Network {
     }
 
     if station.weight is some(weight) { radio.set_weight(weight) }
+    if station.is_steady { radio.make_steady() }
     nodes.push(Node {
       radio,
       clock: clocks[id],

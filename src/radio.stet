@@ -69,6 +69,7 @@ pub type Radio {
   weight: Weight = default_weight,       // as of the last beacon
   next_weight: Weight = default_weight,  // from the next beacon on
   roster: Roster = 0,
+  is_steady: Bool = false,
   neighbors: Map<RadioId, Neighbor> = Map(),
   last_beacon: Slot = no_slot,  // with a margin at each end
   noise: List<Slot> = [],       // since the last beacon
@@ -138,6 +139,9 @@ pub fn Radio.set_weight(edit self, weight: Weight) {
 
   @next_weight = weight
 }
+
+// From now on, the radio holds its place in the cycle while it knows of a neighbor.
+pub fn Radio.make_steady(edit self) { @is_steady = true }
 
 // Takes in a beacon that began at `began_at`, and at once gives up any time that it says is taken.
 pub fn Radio.hear(edit self, beacon: Beacon, began_at: Int) {
@@ -499,6 +503,7 @@ fn Radio.choose_move(edit self, beacon: Phase, rivals: [Turn], sharing: Sharing?
 
   // A radio that hears nobody may be in lockstep with everybody.
   gaps = gaps_around(@id, beacon, rivals) else return @choose_jump(beacon, rivals)
+  if @is_steady { return 0 }
 
   // The beacon stays inside the confirmed slot, so that moving it can't cause a collision.
   room = @confirmed_slot().reach(beacon)
