@@ -1,7 +1,9 @@
 # Notes
 
 ## Open questions
-None.
+- **May a steady radio move when staying would break rule 4 or 6?** The ticket says that it holds its
+  place while it knows of a neighbor. But two steady beacons can overlap, and would collide forever. We
+  keep those rules, so it moves as a last resort. README.md says when.
 
 ## Rules that must always hold
 1. A radio never claims a data slot that overlaps one it knows of within two hops, whatever its weight.
@@ -18,7 +20,7 @@ None.
 7. In a settled network within those limits, changing weights causes no collision, even if a beacon
    is missed.
 8. A steady radio never moves its beacon just to even out the turns. While it knows of a neighbor, it
-   holds its place by its own clock.
+   holds its place by its own clock, unless rule 4 or 6 is at stake.
 9. A layout with no steady radio prints the same report as it did before radios could be steady.
 
 ## Other rules

@@ -467,11 +467,14 @@ fn plain_outcomes_of(layout: Layout, setup: Setup) -> List<Outcome> {
   radios = List.filled_by(clocks.size, id => {
     rng = random.stream(setup.seed, id + 1)
     now = clocks[id].reading(layout.stations[id].wakes)
-    if layout.stations[id].is_eager {
+    var radio = if layout.stations[id].is_eager {
       Radio.eager(id, config, rng, now)
     } else {
       Radio.new(id, config, rng, now)
     }
+
+    if layout.stations[id].is_steady { radio.make_steady() }
+    radio
   })
 
   plain_network.run(layout, setup.cycles, clocks, radios)
@@ -489,6 +492,14 @@ test "so is a run with weights that change" (seed: u32) {
   var layout = any_busy_layout(edit rng, 16)
   add_any_weights(edit layout, edit rng, 16)
   setup = any_setup(edit rng, 16)
+  expect outcomes_of(layout, setup) == plain_outcomes_of(layout, setup)
+}
+
+test "so is a run with steady radios" (seed: u32) {
+  var rng = random.new(seed)
+  var layout = any_busy_layout(edit rng, 30)
+  for edit station in layout.stations { station.is_steady = rng.chance(0.6) }
+  setup = any_setup(edit rng, 30)
   expect outcomes_of(layout, setup) == plain_outcomes_of(layout, setup)
 }
 

@@ -5,6 +5,7 @@ import ./shares { Sharing }
 import ./slots {
   Length, Phase, Slot, are_apart, covers, cycle, distance, is_inside, no_slot, phase_of,
 }
+import ./steady { Anchor }
 import ./turns {
   RadioId, Roster, Turn, Weight, default_weight, gaps_around, give_way, is_clear_of,
   keeps_all_it_can,
@@ -69,7 +70,7 @@ pub type Radio {
   weight: Weight = default_weight,       // as of the last beacon
   next_weight: Weight = default_weight,  // from the next beacon on
   roster: Roster = 0,
-  is_steady: Bool = false,
+  anchor: Anchor? = none,  // A free radio has none.
   neighbors: Map<RadioId, Neighbor> = Map(),
   last_beacon: Slot = no_slot,  // with a margin at each end
   noise: List<Slot> = [],       // since the last beacon
@@ -141,7 +142,7 @@ pub fn Radio.set_weight(edit self, weight: Weight) {
 }
 
 // From now on, the radio holds its place in the cycle while it knows of a neighbor.
-pub fn Radio.make_steady(edit self) { @is_steady = true }
+pub fn Radio.make_steady(edit self) { @anchor = Anchor() }
 
 // Takes in a beacon that began at `began_at`, and at once gives up any time that it says is taken.
 pub fn Radio.hear(edit self, beacon: Beacon, began_at: Int) {
@@ -472,6 +473,8 @@ fn Radio.plan_next_turn(edit self, now: Int) {
   rivals = @rivals()
   sharing = @sharing(rivals)
   @roster = sharing?.roster else 0
+  is_noisy = @is_noisy()
+  if edit @anchor is some(anchor) { anchor.observe(rivals, is_noisy) }
   move = @choose_move(phase_of(now), rivals, sharing)
   @next_beacon = now + cycle + move
   beacon = phase_of(@next_beacon)
@@ -489,6 +492,8 @@ fn Radio.plan_next_turn(edit self, now: Int) {
   for _, edit neighbor in @neighbors { neighbor.granted = neighbor.granted?.within(@slot, beacon) }
 }
 
+fn Radio.is_noisy(self) -> Bool { @has_collided or not @noise.is_empty() }
+
 // How much later than a cycle from now the next beacon should be.
 fn Radio.choose_move(edit self, beacon: Phase, rivals: [Turn], sharing: Sharing?) -> Int {
   claim -max_move <= result <= max_move
@@ -503,12 +508,13 @@ fn Radio.choose_move(edit self, beacon: Phase, rivals: [Turn], sharing: Sharing?
 
   // A radio that hears nobody may be in lockstep with everybody.
   gaps = gaps_around(@id, beacon, rivals) else return @choose_jump(beacon, rivals)
-  if @is_steady { return 0 }
 
   // The beacon stays inside the confirmed slot, so that moving it can't cause a collision.
   room = @confirmed_slot().reach(beacon)
   earliest = -(room.before - @config.guard).clamp(0, max_move)
   latest = (room.after - @config.guard - @config.beacon_length).clamp(0, max_move)
+
+  if @anchor is some(anchor) and not anchor.yields_to_noise(@has_collided) { return 0 }
 
   // A cramped slot would hold colliding beacons together. Only they may jump out: if bystanders did
   // too, a crowd would make new collisions faster than it mended them.
@@ -517,7 +523,8 @@ fn Radio.choose_move(edit self, beacon: Phase, rivals: [Turn], sharing: Sharing?
 
   // Beacons that are on top of each other see the same midpoint, so only chance can part them. Any
   // noise is a reason to try, since the neighbors who could say so may be colliding too.
-  jitter = if @has_collided or not @noise.is_empty() { @rng.between(-spread, spread) } else { 0 }
+  jitter = if @is_noisy() { @rng.between(-spread, spread) } else { 0 }
+  if @anchor is not none { return jitter.clamp(earliest, latest) }
   weighted = sharing else return (gaps.nudge() + jitter).clamp(earliest, latest)
 
   // A light radio may have far to go in a small slot. If it moved through all of its room in each
