@@ -2,8 +2,9 @@
 
 ## Open questions
 - **May a steady radio move when staying would break rule 4 or 6?** The ticket says that it holds its
-  place while it knows of a neighbor. But two steady beacons can overlap, and would collide forever. We
-  keep those rules, so it moves as a last resort. README.md says when.
+  place while it knows of a neighbor. But two steady beacons can overlap, and would collide forever. And
+  clocks differ, so in time two steady beacons meet, and squeeze out any radio between them. We keep
+  those rules, so a steady radio moves as a last resort. README.md says when.
 
 ## Rules that must always hold
 1. A radio never claims a data slot that overlaps one it knows of within two hops, whatever its weight.

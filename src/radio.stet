@@ -474,7 +474,12 @@ fn Radio.plan_next_turn(edit self, now: Int) {
   sharing = @sharing(rivals)
   @roster = sharing?.roster else 0
   is_noisy = @is_noisy()
-  if edit @anchor is some(anchor) { anchor.observe(rivals, is_noisy) }
+  if edit @anchor is some(anchor) {
+    shortfall = gaps_around(@id, phase_of(now), rivals)
+      .map(gaps => steady.shortfall(gaps, @config, rivals, sharing))
+    anchor.observe(rivals, is_noisy, shortfall else 0)
+  }
+
   move = @choose_move(phase_of(now), rivals, sharing)
   @next_beacon = now + cycle + move
   beacon = phase_of(@next_beacon)
@@ -514,7 +519,9 @@ fn Radio.choose_move(edit self, beacon: Phase, rivals: [Turn], sharing: Sharing?
   earliest = -(room.before - @config.guard).clamp(0, max_move)
   latest = (room.after - @config.guard - @config.beacon_length).clamp(0, max_move)
 
-  if @anchor is some(anchor) and not anchor.yields_to_noise(@has_collided) { return 0 }
+  if @anchor is some(anchor) and not anchor.yields_to_noise(@has_collided) {
+    return anchor.step_aside(gaps).clamp(earliest, latest)
+  }
 
   // A cramped slot would hold colliding beacons together. Only they may jump out: if bystanders did
   // too, a crowd would make new collisions faster than it mended them.
@@ -557,6 +564,7 @@ fn Radio.beacon(self, now: Int) -> Beacon {
     slot: @slot,
     weight: @weight,
     roster: @roster,
+    is_steady: @anchor is not none,
   }
 
   Beacon {

@@ -55,13 +55,20 @@ pub fn by_weight(
   sharing = Sharing { radio, weight, beacon_length, guard, roster }
   if rivals.any(rival => rival.roster != roster) { return sharing }
 
-  // The guard grows with drift.
-  leeway = (guard / 2).clamp(least_leeway, moving_leeway)
+  leeway = group_leeway(guard)
   idle_time = 2 * leeway * weights.count((_, each) => each == 0)
   data_time = max(cycle - weights.size * (beacon_length + 2 * guard) - idle_time, 0)
   total_weight = weights.values().sum(each => Int(each))
   Sharing { ..sharing, leeway, group: Group { data_time, total_weight } }
 }
+
+// The guard grows with drift.
+fn group_leeway(guard: Length) -> Leeway { (guard / 2).clamp(least_leeway, moving_leeway) }
+
+// The time for data that a group leaves its lightest radio.
+pub fn least_share(guard: Length) -> Length { 2 * group_leeway(guard) }
+
+pub fn Sharing.is_group(self) -> Bool { @group is not none }
 
 fn roster_of(radios: [RadioId]) -> Roster {
   var checksum: Roster = 0

@@ -1,21 +1,29 @@
 // When a steady radio has to leave its place. Free radios usually clear up any trouble by moving,
-// so it waits for them. But they can't part two steady beacons.
-import ./turns { RadioId, Turn }
+// so it waits for them. But they can't part two steady beacons, or keep them from drifting
+// together.
+import ./radio { Config }
+import ./shares { Sharing }
+import ./turns { Gaps, RadioId, Turn }
 
 // The cycles for which a steady radio puts up with trouble of its own.
 const wait = 8
 
 // What a steady radio remembers of the trouble near it.
 pub type Anchor {
-  met: Set<RadioId> = Set(),            // every rival that it has ever known of
-  pub readonly noisy_cycles: Size = 0,  // since the last new rival or long calm
-  calm_cycles: Size = 0,                // in a row
+  met: Set<RadioId> = Set(),              // every rival that it has ever known of
+  pub readonly noisy_cycles: Size = 0,    // since the last new rival or long calm
+  calm_cycles: Size = 0,                  // in a row
+  pub readonly shortfall: Size = 0,       // at the last beacon
+  pub readonly cramped_cycles: Size = 0,  // in a row
 }
 
 pub fn Anchor.new() -> Anchor { Anchor {} }
 
 // Call this once at each beacon.
-pub fn Anchor.observe(edit self, rivals: [Turn], is_noisy: Bool) {
+pub fn Anchor.observe(edit self, rivals: [Turn], is_noisy: Bool, short_by: Size) {
+  @shortfall = short_by
+  @cramped_cycles = if short_by > 0 { @cramped_cycles + 1 } else { 0 }
+
   // A short calm proves nothing, since a pause or a lost report can hide a collision.
   @calm_cycles = if is_noisy { 0 } else { @calm_cycles + 1 }
   if is_noisy { @noisy_cycles += 1 }
@@ -30,4 +38,20 @@ pub fn Anchor.observe(edit self, rivals: [Turn], is_noisy: Bool) {
 // forever, since the neighbors who could tell it of a collision may be colliding too.
 pub fn Anchor.yields_to_noise(self, has_collided: Bool) -> Bool {
   @calm_cycles == 0 and @noisy_cycles > if has_collided { wait } else { 3 * wait }
+}
+
+// The move that makes up a lasting shortfall, without making the other gap the smaller one.
+pub fn Anchor.step_aside(self, gaps: Gaps) -> Int {
+  if @cramped_cycles > wait { gaps.nudge().clamp(-@shortfall, @shortfall) } else { 0 }
+}
+
+// How much too near the nearest rival is, given the gaps on each side of the beacon.
+pub fn shortfall(gaps: Gaps, config: Config, rivals: [Turn], sharing: Sharing?) -> Size {
+  // Light radios rest with the least share between their beacons, so a cramped gap has less. Drift
+  // presses them closer to a group's only steady radio, but seldom does harm, since nothing presses
+  // from the other side. So that one holds on until the last moment.
+  is_only_one = (sharing?.is_group() else false) and not rivals.any(rival => rival.is_steady)
+  share = shares.least_share(config.guard)
+  data_time = if is_only_one { share / 10 } else { 3 * share / 4 }
+  max(config.overhead() + data_time - min(gaps.before, gaps.after), 0)
 }

@@ -1,8 +1,9 @@
 import random
-import ./layouts { Layout }
+import ./layouts { Change, Layout }
 import ./network { Outcome, Setup }
 import ./samples { add_any_weights, any_links, collisions_since, data_in, outcomes_of }
 import ./slots { cycle }
+import ./turns { Weight }
 
 fn beacon_times(outcomes: [Outcome], id: RadioId) -> List<Int> {
   outcomes
@@ -10,7 +11,7 @@ fn beacon_times(outcomes: [Outcome], id: RadioId) -> List<Int> {
     .map(each => Int(each.sent.start))
 }
 
-// Each move that a radio with a true clock made from a cycle on.
+// Each move of a radio's beacon from a cycle on, in true time.
 fn moves_since(outcomes: [Outcome], id: RadioId, first_cycle: Int) -> List<Int> {
   times = beacon_times(outcomes, id).filter(time => time >= first_cycle * cycle)
   List.filled_by(times.size - 1, at => times[at + 1] - times[at] - cycle).filter(move => move != 0)
@@ -88,6 +89,69 @@ test "two steady pairs part although each drowns out the reports that the other 
   outcomes = outcomes_of(with_places("chain a c b d a", [0, 500, 300_000, 300_500], setup), setup)
   expect collisions_since(outcomes, 40) > 0 and collisions_since(outcomes, 100) == 0
   for id in 0..12 { expect data_in(outcomes, id, 119) > 0 }
+}
+
+fn expect_data(outcomes: [Outcome], radios: Int, from: Int, to: Int) {
+  data = outcomes.map(each => each.sent).filter(sent => sent.kind is :data)
+  var turns = Set<(Int, Int)>()
+  for sent in data {
+    for time in [sent.start, sent.end - 1] { turns.add((sent.sender, time / cycle)) }
+  }
+
+  for id in 0..radios {
+    for number in from..to { expect turns.has((id, number)) }
+  }
+}
+
+test "steady beacons that leave a third between them no room step aside, and no farther" {
+  setup = Setup { cycles: 80, seed: each(0..5), guard: 400 }
+  layout = with_places("link a b c", [0, 2100, 4200, 500_000], setup)
+  outcomes = outcomes_of(layout, setup)
+  expect collisions_since(outcomes, 27) == 0
+  expect_data(outcomes, 12, 40, 80)
+  expect moves_since(outcomes, 0, 22) == [-1450] and moves_since(outcomes, 2, 22) == [1450]
+}
+
+test "steady radios that drift together never collide, or squeeze out a radio between them" {
+  links = each("link g h a b c", "chain g a h\nchain b a c", "chain g a b c h")
+  layout = layouts.parse("""
+    radio g place=steady drift=100 weight={each(1, 100)}
+    radio h place=steady drift=-100
+    radio a b c
+    {links}
+    """)
+  outcomes = outcomes_of(layout, Setup { cycles: 12_000, seed: each(0..3), max_drift: 100 })
+  expect collisions_since(outcomes, 20) == 0
+  expect_data(outcomes, 5, 20, 12_000)
+}
+
+// Radio 0 is steady, and its clock is as far from all the others as the default allows. At cycle 20
+// the radios that it's drifting toward become light, and the rest stay heavy.
+fn with_light_row(size: Int, row: Int, weight: Weight) -> Layout {
+  names = List.filled_by(size - 1, id => "r{id}").join(" ")
+  var layout = layouts.parse(
+    "radio g place=steady drift=20\nradio {names} drift=-20 weight=100\nlink g {names}"
+  )
+  outcomes = outcomes_of(layout, Setup { cycles: 20 })
+  own = beacon_times(outcomes, 0).last() else panic("it sends beacons")
+  earlier = outcomes.filter(each => each.sent.kind is :beacon and each.sent.start < own)
+  for Outcome { sent, .. } in earlier.last_items(row) {
+    layout.stations[sent.sender].changes = [Change { weight, at: 20 * cycle }]
+  }
+
+  layout
+}
+
+test "one steady radio doesn't run over a long row of light ones" {
+  outcomes = outcomes_of(with_light_row(30, 14, 1), Setup { cycles: 2500 })
+  expect collisions_since(outcomes, 20) == 0
+  expect_data(outcomes, 30, 40, 2500)
+}
+
+test "in a group of ten, it holds its place against such a row" {
+  outcomes = outcomes_of(with_light_row(10, 8, each(0, 1)), Setup { cycles: 2500 })
+  expect collisions_since(outcomes, 20) == 0
+  expect moves_since(outcomes, 0, 20).all(move => move == -20 or move == -19)  // its drift alone
 }
 
 test "with any weights and any radios steady, collisions stop and everyone has a turn" (seed: u32) {

@@ -17,19 +17,20 @@ pub const default_weight: Weight = 1
 pub type Roster = u16
 
 // When a radio's next beacon starts, the slot that it claims around that beacon, and its weight.
-// A room of n radios holds n³ of these, so the last three fields are narrow enough to share a word.
+// A room of n radios holds n³ of these, so the last four fields are narrow enough to share a word.
 pub data Turn {
   beacon: Phase,
   slot: Slot,
   radio: u32,
   weight: Weight = default_weight,
   roster: Roster = 0,
+  is_steady: Bool = false,
 }
 
 pub fn Turn.shifted(self, ticks: Phase) -> Turn {
   claim result.radio == @radio and result.beacon == (@beacon + ticks).floor_mod(cycle)
   claim every time: Int { covers(result.slot, time + ticks) == covers(@slot, time) }
-  claim result.weight == @weight and result.roster == @roster
+  claim result.weight == @weight and result.roster == @roster and result.is_steady == @is_steady
 
   Turn { ..self, beacon: phase_of(@beacon + ticks), slot: @slot.shifted(ticks) }
 }
