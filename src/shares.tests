@@ -97,10 +97,12 @@ test "weights that swing to their extremes cause no collision, whichever beacon 
 }
 
 // The ticket's shares, in the last ten cycles, for radios with these weights that are all within
-// two hops. Each is allowed a fifth of a point, and a tenth for each radio of weight 0.
+// two hops. Each is allowed a fifth of a point, and a tenth for each radio of weight 0. Around a
+// steady radio they settle more slowly, so they get the whole point that the ticket allows.
 fn expect_shares(layout: Layout, setup: Setup, weights: [Int]) {
   left = cycle - weights.size * (2000 + 2 * Network.new(layout, setup).config.guard)
-  tolerance = 1000 * (2 + weights.count(weight => weight == 0))
+  tenths = if layout.stations.any(station => station.is_steady) { 10 } else { 2 }
+  tolerance = 1000 * (tenths + weights.count(weight => weight == 0))
   from = setup.cycles - 10
   outcomes = outcomes_of(layout, setup).filter(each => each.sent.end > from * cycle)
   expect collisions_since(outcomes, from) == 0
@@ -127,12 +129,14 @@ test "radios within two hops share by weight after a wake, a departure and chang
 
   weights = layout.stations[..size].map(station => Int(station.changes[0].weight))
   expect_shares(layout, usual(600, seed), weights)
+  layout.stations[rng.below(size)].is_steady = true
+  expect_shares(layout, usual(600, seed), weights)
 }
 
 test "nearly the whole cycle passes from one radio to another, through eight light ones" {
   light = each(0, 1)
   star = "link s a\nlink s b\nchain t s u\nchain v s w\nchain x s y\nlink s z"
-  layout = layouts.parse("""
+  var layout = layouts.parse("""
     radio a weight=100
     radio b
     radio s t u v w x y z weight={light}
@@ -140,6 +144,8 @@ test "nearly the whole cycle passes from one radio to another, through eight lig
     change a weight=1 at=200
     change b weight=100 at=200
     """)
+  steady: Int? = each(none, 0, 1, 2, 9)
+  if steady is some(id) { layout.stations[id].is_steady = true }
   expect_shares(layout, usual(700, each(0..5)), [1, 100] + List.filled(8, light))
 }
 

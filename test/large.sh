@@ -29,6 +29,10 @@ awk '/^radio/ && ++n % 5 < 2 { print "change " $2 " weight=" n % 5 * 100 " at=35
 cat grid changes | "$PROGRAM" - --cycles 60 > out
 expect_settled 30 2000
 
+# With every seventh radio steady, the square still settles.
+awk '/^radio/ && ++n % 7 == 0 { $0 = $0 " place=steady" } 1' grid | "$PROGRAM" - --cycles 60 > out
+expect_settled 30 2500
+
 names=$(seq -f 'r%g' 100 | tr '\n' ' ')
 printf 'radio %s start=eager\nlink %s\n' "$names" "$names" > crowd
 "$PROGRAM" crowd --cycles 80 > out
