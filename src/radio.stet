@@ -107,6 +107,19 @@ spec fn Config.may_move(self, own: Slot, neighbor: Neighbor, from: Phase, move: 
 
 spec fn Radio.is_calm(self) -> Bool { not @has_collided and @noise.is_empty() }
 
+// Whether two beacons have room between them for two guards and 0.4% of the cycle.
+spec fn Config.are_far_apart(self, a: Phase, b: Phase) -> Bool {
+  room = @beacon_length + 2 * @guard + 4000
+  room <= distance(a, b) <= cycle - room
+}
+
+spec fn Radio.has_room_at(self, beacon: Phase) -> Bool {
+  every _, neighbor in @neighbors {
+    @config.are_far_apart(beacon, neighbor.turn.beacon)
+      and every turn in neighbor.overheard { @config.are_far_apart(beacon, turn.beacon) }
+  }
+}
+
 // A radio that only listens until its survey ends.
 pub fn Radio.new(id: RadioId, config: Config, take rng: random.Rng, now: Int) -> Radio {
   claim result.id == id and result.config == config and result.neighbors.is_empty()
@@ -142,7 +155,12 @@ pub fn Radio.set_weight(edit self, weight: Weight) {
 }
 
 // From now on, the radio holds its place in the cycle while it knows of a neighbor.
-pub fn Radio.make_steady(edit self) { @anchor = Anchor() }
+pub fn Radio.make_steady(edit self) {
+  claim identical(self, Radio { ..old self, anchor: @anchor })
+  claim @anchor is some(anchor) and anchor.noisy_cycles == 0 and anchor.cramped_cycles == 0
+
+  @anchor = Anchor()
+}
 
 // Takes in a beacon that began at `began_at`, and at once gives up any time that it says is taken.
 pub fn Radio.hear(edit self, beacon: Beacon, began_at: Int) {
@@ -188,6 +206,7 @@ pub fn Radio.hear(edit self, beacon: Beacon, began_at: Int) {
 
   claim @next_beacon == old @next_beacon and @has_place == old @has_place
   claim @weight == old @weight and @next_weight == old @next_weight
+  claim identical(@anchor, old @anchor)
   claim is_inside(@slot, old @slot)
   claim if @neighbors.get(sender) is some(heard) and respects(old @slot, heard) {
     @slot == old @slot
@@ -329,6 +348,22 @@ pub fn Radio.act(edit self, now: Int) -> Action {
     }
   }
 
+  // A steady radio stays steady, and counts only the beacons that had noise or lacked room.
+  claim (@anchor is none) == (old @anchor is none)
+  claim if result is :send_beacon(_, _) and old @anchor is some(before) and @anchor is some(after) {
+    after.noisy_cycles <= before.noisy_cycles + (if (old self).is_calm() { 0 } else { 1 })
+      and after.cramped_cycles
+        <= (if (old self).has_room_at(phase_of(now)) { 0 } else { before.cramped_cycles + 1 })
+  }
+
+  // While it knows of a neighbor, its beacons are exactly a cycle apart, however uneven the turns
+  // are, unless noise or a lack of room has lasted for more than eight of them.
+  claim if result is :send_beacon(_, _) and @anchor is some(anchor) and not @neighbors.is_empty() {
+    @next_beacon == now + cycle
+      or (anchor.noisy_cycles > 8 and not (old self).is_calm())
+      or anchor.cramped_cycles > 8
+  }
+
   claim if result is :send_data(until) {
     every time in now..until { @may_send_data_at(phase_of(time)) }
   }
@@ -458,10 +493,36 @@ fn Radio.plan_next_turn(edit self, now: Int) {
       and keeps_all_it_can(@slot, allowed, phase_of(@next_beacon), known_rivals)
   }
 
-  // With no noise, the beacon moves only the way that it's nudged, and no farther.
-  claim if (old self).is_calm() and gaps_around(@id, phase_of(now), known_rivals) is some(gaps) {
+  // With no noise, a free radio's beacon moves only the way that it's nudged, and no farther.
+  claim if @anchor is none
+      and (old self).is_calm()
+      and gaps_around(@id, phase_of(now), known_rivals) is some(gaps) {
     nudge = known_sharing?.nudge(phase_of(now), known_rivals) else gaps.nudge()
     min(nudge, 0) <= @next_beacon - now - cycle <= max(nudge, 0)
+  }
+
+  // A steady one's moves only away from the nearest rival, and only until the gap between them has
+  // room for two guards and three quarters of the least share.
+  claim if @anchor is not none
+      and (old self).is_calm()
+      and gaps_around(@id, phase_of(now), known_rivals) is some(gaps) {
+    room = @config.beacon_length + 2 * @config.guard + 3 * @config.guard.clamp(1000, 5000) / 4
+    step = @next_beacon - now - cycle
+    (step <= 0 or (gaps.before < gaps.after and gaps.before + step <= room))
+      and (step >= 0 or (gaps.after < gaps.before and gaps.after - step <= room))
+  }
+
+  claim (@anchor is none) == (old @anchor is none)
+  claim if old @anchor is some(before) and @anchor is some(after) {
+    after.noisy_cycles <= before.noisy_cycles + (if (old self).is_calm() { 0 } else { 1 })
+      and after.cramped_cycles
+        <= (if (old self).has_room_at(phase_of(now)) { 0 } else { before.cramped_cycles + 1 })
+  }
+
+  claim if @anchor is some(anchor) and not @neighbors.is_empty() {
+    @next_beacon == now + cycle
+      or (anchor.noisy_cycles > 8 and not (old self).is_calm())
+      or anchor.cramped_cycles > 8
   }
 
   claim if not old @has_collided {
@@ -506,9 +567,15 @@ fn Radio.choose_move(edit self, beacon: Phase, rivals: [Turn], sharing: Sharing?
     every _, known in @neighbors { @config.may_move(@slot, known, beacon, result) }
   }
 
-  claim if @is_calm() and gaps_around(@id, beacon, rivals) is some(around) {
+  claim if @anchor is none and @is_calm() and gaps_around(@id, beacon, rivals) is some(around) {
     wanted = sharing?.nudge(beacon, rivals) else around.nudge()
     min(wanted, 0) <= result <= max(wanted, 0)
+  }
+
+  claim if @anchor is some(anchor)
+      and not anchor.yields_to_noise(@has_collided)
+      and gaps_around(@id, beacon, rivals) is some(around) {
+    min(anchor.step_aside(around), 0) <= result <= max(anchor.step_aside(around), 0)
   }
 
   // A radio that hears nobody may be in lockstep with everybody.

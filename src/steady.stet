@@ -12,7 +12,7 @@ const wait = 8
 pub type Anchor {
   met: Set<RadioId> = Set(),              // every rival that it has ever known of
   pub readonly noisy_cycles: Size = 0,    // since the last new rival or long calm
-  calm_cycles: Size = 0,                  // in a row
+  pub readonly calm_cycles: Size = 0,     // in a row
   pub readonly shortfall: Size = 0,       // at the last beacon
   pub readonly cramped_cycles: Size = 0,  // in a row
 }
@@ -21,6 +21,11 @@ pub fn Anchor.new() -> Anchor { Anchor {} }
 
 // Call this once at each beacon.
 pub fn Anchor.observe(edit self, rivals: [Turn], is_noisy: Bool, short_by: Size) {
+  claim @shortfall == short_by
+  claim @cramped_cycles == if short_by > 0 { old @cramped_cycles + 1 } else { 0 }
+  claim @noisy_cycles <= old @noisy_cycles + if is_noisy { 1 } else { 0 }
+  claim (@calm_cycles == 0) == is_noisy
+
   @shortfall = short_by
   @cramped_cycles = if short_by > 0 { @cramped_cycles + 1 } else { 0 }
 
