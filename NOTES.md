@@ -5,6 +5,11 @@
   place while it knows of a neighbor. But two steady beacons can overlap, and would collide forever. And
   clocks differ, so in time two steady beacons meet, and squeeze out any radio between them. We keep
   those rules, so a steady radio moves as a last resort. README.md says when.
+- **Which promise holds for shares around a steady radio?** We take "as is promised today" to be the
+  weights ticket's: within one point after 500 cycles, apart from what weight 0 leaves idle. The 70 cycles
+  and 0.1 points that README.md measures for free radios aren't reached by today's rules around a steady one.
+- **Should a radio that's squeezed between two steady ones be able to leave that gap?** Free radios keep
+  today's rules, so it stays there, with a turn of under 0.1% of the cycle.
 
 ## Rules that must always hold
 1. A radio never claims a data slot that overlaps one it knows of within two hops, whatever its weight.
@@ -44,6 +49,7 @@ The owner has also settled that a share may be rounded up to 0.1% of the cycle.
 The rest:
 - A change from before a radio wakes is in force at its first beacon.
 - A `change` line may name a radio twice.
+- A steady radio that forgets its last neighbor moves by chance again, and holds a new place once it hears one.
 - `weight=1` counts as giving a weight, and so does a change after the run's end.
 - With unequal weights, a beacon moves through at most three quarters of its room in a cycle, so that its
   radio can send data on the way. A first beacon and a jump aim between beacons without regard to weight.
