@@ -109,3 +109,101 @@ README.md or NOTES.md names each of these gaps, but they could hurt a user.
   100,000 cycles, by up to 21% of the cycle†. The ticket allows that once it has forgotten its last
   neighbor. With a good link to one sensor, and `loss=100` to a radio of another pair, it moved 222 times
   in 500 cycles and got no airtime†. The report doesn't say that a steady beacon has moved.
+
+## 2027-01-08, of 829737c (a second look)
+Five more bugs. Four need worse clocks or more patience than the defaults, and one is about speed. Each was
+seen in the built program, and † means the same as above.
+
+### What was tried
+The first review looked mostly at steady radios, so this one looked at free radios, sparse layouts and
+the other options.
+- **Chains, rings, trees, grids, stars and rooms of up to 30,** with weights, and with one of: a steady
+  radio, up to 30% loss with `--patience 16`, beacons of 1 to 50,000 ticks, a patience of 3 to 100, or
+  `--drift` up to 500. In 68,000 runs†, nothing collided after cycle 300, no radio was starved and no
+  steady radio moved.
+- **Bursts of wakes, departures and changes.** With default settings and no steady radio, collisions
+  stopped and everyone had a turn in all of 34,000 runs†. A lone steady radio moved in 13 of 34,000†.
+- **Crowds at the limit** of a fifth of the cycle, and sparse layouts of 400 radios, all settled†.
+- **Size and the report:** 10,000 radios, 400,000 `change` and `miss` lines, dead links, a run of one
+  cycle, `--every` beyond the run's end and `--near`. Only bug 9 came of these.
+
+### Bugs
+**5. With unequal weights, free radios lose their turns and collide at a quarter to a half of the drift
+that README.md warns of.** Run this with `--drift 1000 --cycles 20000`:
+
+    radio g cam weight=100
+    radio s1 s2 s3 s4 s5 s6 s7 s8
+    link g cam s1 s2 s3 s4 s5 s6 s7 s8
+
+- Right: every sensor has a turn, and nothing collides once they know of each other. README.md puts the
+  limit for light radios at 2,000 ppm, and says that drift causes no collision with the default guard.
+  Beacons and guards fill under half of the cycle, and without the weights all ten get about 6%.
+- Got: `s5` and `s7` have 0.0% for both `last cycle` and `while on`, against a due of 0.3%, with
+  `Collisions: none`. Neither sends any data after cycle 277†. In this star at 500 ppm, the beacons of `s1`
+  and `s10` collide in cycles 1052 and 1053, and each goes about 450 cycles without data†:
+
+      { echo 'radio g cam weight=100'; for i in $(seq 18); do echo "radio s$i"; done
+        echo 'radio h weight=0'; for x in g cam $(seq -f s%g 18); do echo "link h $x"; done
+      } | tmp/main - --drift 500 --seed 51 --cycles 2000
+
+  Unlike bugs 1 and 4, these have no steady radio.
+
+**6. A lone steady radio in a group of ten never holds its place, with clocks off by 50 ppm.** Run this
+with `--cycles 80001 --every 20000`:
+
+    radio g place=steady drift=50
+    radio cam weight=100 drift=-50
+    radio s1 s2 s3 s4 s5 s6 s7 s8 weight=0 drift=-50
+    link g cam s1 s2 s3 s4 s5 s6 s7 s8
+
+- Right: `g` holds its place, as it does with `--seed 2`. Its clock gains exactly a cycle in 20,000, so its
+  beacon belongs in the same column of every row. README.md says that a lone steady beacon creeps only in
+  a group of more than ten.
+- Got: the bunch of beacons that holds `g`'s starts in columns 7, 45, 18 and 56. `g` moves at every
+  beacon, by about 29 ticks†, and the report gives no warning. That happens in 71 of 100 seeds†. With no
+  `drift=` and no weight of 0, `--drift 500` does it in 16 of 100†, and `--drift 1000 --seed 13` also makes
+  `s2` and `s5` collide in cycles 546 and 547.
+
+**7. After a radio leaves, a long patience lets the others drift into each other.** Run this with
+`--patience 100 --seed 8 --cycles 100`:
+
+    radio a b c d e f g h i
+    radio v start=eager leaves=4
+    link a b c d e f g h i v
+
+- Right: no collision after cycle 4. No beacon is lost, the weights are equal and the clocks are off by at
+  most 20 ppm. README.md says that once radios know of each other, drift causes none with the default guard.
+- Got: the beacons of `b` and `i` collide in cycles 85 and 86, after hearing each other for 80 cycles. There
+  is such a late collision in 32 of 500 seeds†. `--patience 30 --seed 157` has one too, in cycles 32 and 33.
+
+**8. Shares around one steady radio stay several points off.** Run this with
+`--drift 500 --seed 2 --cycles 20000`:
+
+    radio g place=steady weight=100
+    radio cam weight=100
+    radio s1 s2 s3 s4 s5 s6 s7 s8
+    link g cam s1 s2 s3 s4 s5 s6 s7 s8
+
+- Right: `g` is within a point of its due. README.md says so of a group of up to ten, and that following
+  the steady clock costs about half a point. It names no limit on drift, though the ticket asks this only
+  of default settings.
+- Got: 32.3%, against a due of 37.5%. Some radio is over three points off in 49 of 100 seeds, and in none
+  without `place`. With `--drift 200`, `g` has 41.0% against 43.3%, and 43.2% without `place`.
+
+**9. Radios that are off make a run of three radios take five minutes.** A radio can't wake twice, so a
+sensor that comes and goes takes a line for each visit. Here no more than three radios are ever on:
+
+    { printf 'radio g a\nlink g a\n'
+      for i in $(seq 0 9999); do
+        echo "radio v$i wakes=$((30 * i)) leaves=$((30 * i + 20))"; echo "link g a v$i"
+      done
+    } | tmp/main - --cycles 300000
+
+- Right: seconds. Three radios that stay on take 0.6 s for as many cycles.
+- Got: 325 s. A like layout with a fifth of the visits and cycles takes 11 s.
+
+### For the owner to decide
+- **Should one radio that leaves be able to silence all the others until it's forgotten?** In bug 7's
+  layout, nobody sends any data in the first 100 cycles, in all of 500 seeds. Without `v`, each gets over 8%
+  of them. That follows from the settled rule that data waits until every neighbor has reported it back, but
+  README.md says only that a silent neighbor keeps its own time.
