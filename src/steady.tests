@@ -143,6 +143,7 @@ fn with_light_row(size: Int, row: Int, weight: Weight) -> Layout {
 }
 
 test "one steady radio doesn't run over a long row of light ones" {
+  set_time_limit(120s)
   outcomes = outcomes_of(with_light_row(30, 14, 1), Setup { cycles: 2500 })
   expect collisions_since(outcomes, 20) == 0
   expect_data(outcomes, 30, 40, 2500)

@@ -187,3 +187,99 @@ e          0        0.0%      0.0%        0       0         0     100   0.0%
 f          0        0.0%      0.0%        0       0         0       2   0.0%
 g          0        0.0%  never on        0       0         0       2   0.0%
 END
+
+# With default clocks, light radios get their dues and no more.
+cat > layout <<'END'
+radio g cam weight=100
+radio s1 s2 s3 s4 s5 s6 s7 s8
+link g cam s1 s2 s3 s4 s5 s6 s7 s8
+END
+expect_report --cycles 3000 --every 500 <<'END'
+10 radios, 45 links, 3,000 cycles, seed 1
+A cycle is 1000000 ticks, a beacon 2000 and a guard 384.
+
+Turns: a letter is a beacon, * several beacons, = data and ! a collision
+cycle                                                                      lost
+    0  |                                                                |
+  500  |=====b==============***h==============a==============f==========|
+ 1000  |=====b==============***h==============a==============f==========|
+ 1500  |=====b==============***h==============a==============f==========|
+ 2000  |=====b==============d**h==============a==============f==========|
+ 2500  |=====b==============d**h==============a===============f=========|
+ 2999  |=====b==============d**h==============a===============f=========|
+
+Cycle 2999, radio by radio
+    g  |                        ==============a===============          |
+  cam  |=====b==============                                  ==========|
+   s1  |                     c                                          |
+   s2  |                    d                                           |
+   s3  |                      e                                         |
+   s4  |                                                      f         |
+   s5  |                      g                                         |
+   s6  |                       h                                        |
+   s7  |                      i                                         |
+   s8  |                     j                                          |
+
+Collisions: none
+
+Share of airtime, as data that didn't collide
+radio  drift  last cycle  while on  beacons  missed  collided  weight    due
+g          8       46.7%     46.6%     2997       0         0     100  46.7%
+cam        3       46.7%     46.5%     2997       0         0     100  46.7%
+s1         8        0.5%      0.5%     2997       0         0       1   0.5%
+s2       -18        0.5%      0.5%     2997       0         0       1   0.5%
+s3        15        0.5%      0.5%     2997       0         0       1   0.5%
+s4        18        0.5%      0.5%     2997       0         0       1   0.5%
+s5        18        0.5%      0.5%     2997       0         0       1   0.5%
+s6         4        0.5%      0.5%     2997       0         0       1   0.5%
+s7       -17        0.5%      0.5%     2997       0         0       1   0.5%
+s8       -19        0.5%      0.5%     2997       0         0       1   0.5%
+END
+
+# With equal weights, bad clocks cost only a longer guard.
+cat > layout <<'END'
+radio g cam
+radio s1 s2 s3 s4 s5 s6 s7 s8
+link g cam s1 s2 s3 s4 s5 s6 s7 s8
+END
+expect_report --drift 1000 --cycles 3000 --every 500 <<'END'
+10 radios, 45 links, 3,000 cycles, seed 1
+A cycle is 1000000 ticks, a beacon 2000 and a guard 18184.
+
+Turns: a letter is a beacon, * several beacons, = data and ! a collision
+cycle                                                                      lost
+    0  |                                                                |
+  500  |d==  ==j=   =c=   =i==  =g==  ==e=   =h==  =a==  ==f==  =b==   =|
+ 1000  |=   =j==  ==c=   =i=   =g==  =e==  ==h=   =a==  ==f=   =b==  ==d|
+ 1500  |   =j==  =c==  ==i=   =g=   =e==  =h==  ==a=   =f==  ==b==  ==d=|
+ 2000  | ==j=   =c=   =i==  =g==  ==e=   =h==  ==a=   =f==  ==b=   =d== |
+ 2500  |=j==  ==c=   =i=   =g==  =e==  ==h=   =a==  ==f=   =b==  ==d==  |
+ 2999  |j==  =c==  ==i=   =g=   =e==  ==h=   =a=   =f==  ==b==  ==d=   =|
+
+Cycle 2999, radio by radio
+    g  |                                     =a=                        |
+  cam  |                                                 ==b==          |
+   s1  |     =c==                                                       |
+   s2  |                                                        ==d=    |
+   s3  |                        =e==                                    |
+   s4  |                                           =f==                 |
+   s5  |                  =g=                                           |
+   s6  |                              ==h=                              |
+   s7  |           ==i=                                                 |
+   s8  |j==                                                            =|
+
+Collisions: none
+
+Share of airtime, as data that didn't collide
+radio  drift  last cycle  while on  beacons  missed  collided
+g        406        6.0%      6.0%     2997       0         0
+cam      148        6.3%      6.3%     2998       0         0
+s1       395        5.8%      5.8%     2997       0         0
+s2      -858        6.1%      6.1%     2998       0         0
+s3       735        5.8%      5.8%     2997       0         0
+s4       866        6.2%      6.2%     2997       0         0
+s5       866        5.6%      5.6%     2997       0         0
+s6       200        5.9%      5.9%     2997       0         0
+s7      -840        5.6%      5.6%     2997       0         0
+s8      -909        5.8%      5.8%     2997       0         0
+END
