@@ -22,6 +22,23 @@ pub fn data_in(outcomes: [Outcome], sender: RadioId, number: Int) -> Int {
   })
 }
 
+// The radios with a weight above 0 that send no data in some cycle of these.
+pub fn silent_radios(layout: Layout, outcomes: [Outcome], from: Int, to: Int) -> List<Text> {
+  var turns = layout.stations.map(_ => Set<Int>())
+  for Outcome { sent, .. } in outcomes {
+    for number in [sent.start / cycle, (sent.end - 1) / cycle] {
+      if sent.kind is :data and from <= number < to { turns[sent.sender].add(number) }
+    }
+  }
+
+  var silent = List<Text>()
+  for id, station in layout.stations {
+    if station.weight_at(to * cycle) > 0 and turns[id].size < to - from { silent.push(station.name) }
+  }
+
+  silent
+}
+
 // Each way in which one beacon of a run could be missed.
 pub fn every_miss(layout: Layout, setup: Setup) -> List<Miss> {
   var misses = List<Miss>()
