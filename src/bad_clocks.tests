@@ -1,7 +1,8 @@
 // Turns and steadiness where clocks are worse than the default.
-import ./layouts { Layout }
+import random
+import ./layouts { Layout, Link }
 import ./network { Setup }
-import ./samples { collisions_since, data_in, outcomes_of, silent_radios }
+import ./samples { any_links, any_weight, collisions_since, data_in, outcomes_of, silent_radios }
 
 test "light sensors beside two heavy radios keep their turns at 1,000 ppm" {
   layout = layouts.parse("""
@@ -23,4 +24,36 @@ test "so do 28 in a star with a camera at 500 ppm, and their beacons stay apart"
   expect collisions_since(outcomes, 100) == 0
   expect silent_radios(layout, outcomes, 100, 1500) == []
   expect data_in(outcomes, 29, 1499) > 5 * data_in(outcomes, 1, 1499)
+}
+
+// A group of up to ten, with clocks that are off by up to 1,000 ppm. The hardest come up most: full
+// groups, long rows of light radios, and clocks at the extremes.
+fn any_group(edit rng: random.Rng) -> Layout {
+  size = if rng.chance(0.7) { 10 } else { rng.between(2, 10) }
+  var layout = any_links(edit rng, size)
+  for id in 1..size { layout.links[(0, id)] = Link {} }
+  worst = if rng.chance(0.6) { 1000 } else { rng.between(21, 1000) }
+  is_mostly_light = rng.chance(0.7)
+  for edit station in layout.stations {
+    station.weight = if is_mostly_light { u8(rng.below(2)) } else { any_weight(edit rng) }
+    station.drift = [-worst, -worst, worst, worst, rng.between(-worst, worst)][rng.below(5)]
+  }
+
+  layout.stations[rng.below(size)].weight = 100
+  if rng.chance(0.15) {
+    for edit station in layout.stations { station.weight = 1 }
+  }
+
+  layout
+}
+
+fn expect_lasting_turns(layout: Layout, seed: Int) {
+  outcomes = outcomes_of(layout, Setup { cycles: 1000, seed })
+  expect silent_radios(layout, outcomes, 400, 1000) == []
+  expect collisions_since(outcomes, 400) == 0
+}
+
+test "in any group of free radios, each comes to send data in every cycle" (seed: u32) {
+  var rng = random.new(seed)
+  expect_lasting_turns(any_group(edit rng), seed)
 }
