@@ -1,15 +1,7 @@
 # Notes
 
 ## Open questions
-- **May a steady radio move when staying would break rule 4 or 6?** The ticket says that it holds its
-  place while it knows of a neighbor. But two steady beacons can overlap, and would collide forever. And
-  clocks differ, so in time two steady beacons meet, and squeeze out any radio between them. We keep
-  those rules, so a steady radio moves as a last resort. README.md says when.
-- **Which promise holds for shares around a steady radio?** We take "as is promised today" to be the
-  weights ticket's: within one point after 500 cycles, apart from what weight 0 leaves idle. The 70 cycles
-  and 0.1 points that README.md measures for free radios aren't reached by today's rules around a steady one.
-- **Should a radio that's squeezed between two steady ones be able to leave that gap?** Free radios keep
-  today's rules, so it stays there, with a turn of under 0.1% of the cycle.
+None.
 
 ## Rules that must always hold
 1. A radio never claims a data slot that overlaps one it knows of within two hops, whatever its weight.
@@ -27,7 +19,11 @@
    is missed.
 8. A steady radio never moves its beacon just to even out the turns. While it knows of a neighbor, it
    holds its place by its own clock, unless rule 4 or 6 is at stake.
-9. A layout with no steady radio prints the same report as it did before radios could be steady.
+9. A layout with no steady radio keeps its report, byte for byte, if its weights are all equal, or if
+   guard and patience are the defaults and no clock is off by over 20 ppm.
+10. In a group of up to ten, with clocks off by up to 1,000 ppm and otherwise default settings, every
+    radio with a weight above 0 comes to send data in every cycle.
+11. Steady beacons that overlap come apart.
 
 ## Other rules
 The owner has settled these six readings of SPEC.md:
@@ -44,7 +40,12 @@ The owner has settled these six readings of SPEC.md:
 - Rule 4 needs room: the beacons within two hops may fill up to about a fifth of the cycle. A fuller
   layout still runs, and shows its collisions.
 
-The owner has also settled that a share may be rounded up to 0.1% of the cycle.
+The owner has also settled these:
+- A share may be rounded up to 0.1% of the cycle.
+- With default settings, a group of up to ten around one steady radio has its shares to within a point
+  after 500 cycles, apart from what weight 0 leaves idle. Other settings have no such promise.
+- A radio that's squeezed between two steady ones stays there, with a small turn.
+- Where clocks are worse than the default, turns and steadiness come before exact shares.
 
 The rest:
 - A change from before a radio wakes is in force at its first beacon.
@@ -75,4 +76,5 @@ The rest:
 - Beacons are drawn with the radios' initials if those all differ, and otherwise with a to z and A to Z
   in layout order, repeating. With `--near`, only the radios that are drawn count.
 - The default guard is (2 × patience + 4) × the worst drift, plus 4 ticks, and at most a cycle.
+- Every radio is told the worst drift of any clock in the layout, even one that's off or out of range.
 - A run is at most a billion cycles, and a clock is off by at most 1%.

@@ -3,8 +3,8 @@ import cli
 import io
 import system
 import ./layouts { Layout, Percent }
-import ./network { Cycles, MaxDrift, Network, Setup }
-import ./radio { BeaconLength, Patience }
+import ./network { Cycles, Network, Setup }
+import ./radio { BeaconLength, MaxDrift, Patience }
 import ./report { Style }
 import ./slots { Length }
 

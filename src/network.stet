@@ -3,12 +3,11 @@ import random
 import ./air { Air, Kind, Transmission }
 import ./clocks { DriftingClock }
 import ./layouts { Change, Layout, Percent, Time, max_cycles, pair }
-import ./radio { Beacon, BeaconLength, Config, Patience, Radio }
+import ./radio { Beacon, BeaconLength, Config, MaxDrift, Patience, Radio }
 import ./slots { Length, cycle }
 import ./turns { RadioId }
 
 pub type Cycles = Int where 1 <= it <= max_cycles, "must be from 1 to 1000000000"
-pub type MaxDrift = Int where 0 <= it <= 10_000, "must be from 0 to 10000"
 
 pub data Setup {
   cycles: Cycles,
@@ -80,6 +79,7 @@ pub fn Network.new(take layout: Layout, setup: Setup) -> Network {
     beacon_length: setup.beacon_length,
     guard: setup.guard else guard_for(worst_drift, setup.patience),
     patience: setup.patience,
+    worst_drift,
   }
 
   var nodes = List<Node>(), events = Heap<Event>()

@@ -457,13 +457,14 @@ test "the collisions are those that a search of the whole run finds" (
 
 // The plain simulator's run, with the clocks and the chances that the real one would draw.
 fn plain_outcomes_of(layout: Layout, setup: Setup) -> List<Outcome> {
+  clocks = Network.new(layout, setup).nodes.map(node => node.clock)
   config = Config {
     beacon_length: setup.beacon_length,
     guard: setup.guard else panic("the test gives a guard"),
     patience: setup.patience,
+    worst_drift: clocks.map(clock => clock.drift.abs()).max() else panic("there are radios"),
   }
 
-  clocks = Network.new(layout, setup).nodes.map(node => node.clock)
   radios = List.filled_by(clocks.size, id => {
     rng = random.stream(setup.seed, id + 1)
     now = clocks[id].reading(layout.stations[id].wakes)

@@ -17,6 +17,9 @@ pub type BeaconLength = Int where 1 <= it <= cycle / 20
 // One missed beacon can leave two and a half cycles of silence, so two cycles wouldn't be enough.
 pub type Patience = Int where 3 <= it <= 1000
 
+// The most that a clock may be off by, in parts per million.
+pub type MaxDrift = Int where 0 <= it <= 10_000, "must be from 0 to 10000"
+
 // The farthest that a beacon moves in one cycle.
 const max_move = cycle / 4
 
@@ -31,10 +34,15 @@ pub data Config {
   beacon_length: BeaconLength,
   guard: Length,       // the silence at each end of a slot, which absorbs clock drift
   patience: Patience,  // the cycles of silence after which a neighbor is forgotten
+  worst_drift: MaxDrift,
 }
 
 // The part of every turn that can't hold data.
 pub fn Config.overhead(self) -> Int { @beacon_length + 2 * @guard }
+
+// The fixed margins around a beacon allow for clocks that are off by 20 ppm, and grow with the
+// rest.
+pub fn Config.excess_drift(self) -> MaxDrift { max(@worst_drift - 20, 0) }
 
 // Its phases count from the moment that the beacon began, which is all that two clocks share.
 pub data Beacon {
@@ -448,7 +456,7 @@ fn Radio.rivals(self) -> List<Turn> {
 
 // This is none while every weight that the radio knows of is the same as its own.
 fn Radio.sharing(self, rivals: [Turn]) -> Sharing? {
-  shares.by_weight(@id, @weight, @config.beacon_length, @config.guard, rivals)
+  shares.by_weight(@id, @weight, @config, rivals)
 }
 
 // One nudge from a random phase lands in the middle half of a gap, and most likely of a wide one.

@@ -33,7 +33,9 @@ pub fn silent_radios(layout: Layout, outcomes: [Outcome], from: Int, to: Int) ->
 
   var silent = List<Text>()
   for id, station in layout.stations {
-    if station.weight_at(to * cycle) > 0 and turns[id].size < to - from { silent.push(station.name) }
+    if station.weight_at(to * cycle) > 0 and turns[id].size < to - from {
+      silent.push(station.name)
+    }
   }
 
   silent

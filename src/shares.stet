@@ -1,6 +1,7 @@
 // Where a radio's beacon and slot belong when it knows of a weight that differs from its own. While
 // it doesn't, it follows the midpoint rule in turns.stet.
 import splitmix
+import ./radio { Config }
 import ./slots { Length, Phase, Reach, Slot, covers, cycle }
 import ./turns { Gaps, RadioId, Roster, Turn, Weight, time_until }
 
@@ -11,7 +12,7 @@ const moving_leeway = cycle / 400
 // In a group, spare time gives a beacon room to move, so it needs only enough to follow drift.
 const least_leeway = cycle / 2000
 
-type Leeway = Int where least_leeway <= it <= moving_leeway
+type Leeway = Int where least_leeway <= it <= cycle / 2
 
 // Radios that are all within two hops of each other, and of no others. Each can work out every
 // share.
@@ -29,19 +30,13 @@ pub type Sharing {
 }
 
 // This is none if all the weights are equal.
-pub fn by_weight(
-  radio: RadioId,
-  weight: Weight,
-  beacon_length: Length,
-  guard: Length,
-  rivals: [Turn],
-) -> Sharing? {
+pub fn by_weight(radio: RadioId, weight: Weight, config: Config, rivals: [Turn]) -> Sharing? {
   claim (result is none) == every rival in rivals { rival.weight == weight }
   claim if result is some(made) {
     made.radio == radio
       and made.weight == weight
-      and made.beacon_length == beacon_length
-      and made.guard == guard
+      and made.beacon_length == config.beacon_length
+      and made.guard == config.guard
   }
 
   if rivals.all(rival => rival.weight == weight) { return none }
@@ -52,20 +47,35 @@ pub fn by_weight(
   }
 
   roster = roster_of(weights.keys())
-  sharing = Sharing { radio, weight, beacon_length, guard, roster }
+  Config { beacon_length, guard, .. } = config
+  for_drift = drift_leeway(config)
+  sharing = Sharing {
+    radio,
+    weight,
+    beacon_length,
+    guard,
+    roster,
+    leeway: max(moving_leeway, for_drift),
+  }
+
   if rivals.any(rival => rival.roster != roster) { return sharing }
 
-  leeway = group_leeway(guard)
+  leeway = max(group_leeway(guard), for_drift)
   idle_time = 2 * leeway * weights.count((_, each) => each == 0)
   data_time = max(cycle - weights.size * (beacon_length + 2 * guard) - idle_time, 0)
   total_weight = weights.values().sum(each => Int(each))
   Sharing { ..sharing, leeway, group: Group { data_time, total_weight } }
 }
 
+// A beacon keeps up with other clocks only by being nudged, which takes a wider gap on one side
+// than on the other. Those differences add up along a row of light radios, and the narrowest gap
+// still needs room for data and for moving. The factor was found by trial.
+fn drift_leeway(config: Config) -> Leeway { least_leeway + 12 * config.excess_drift() }
+
 // The guard grows with drift.
 fn group_leeway(guard: Length) -> Leeway { (guard / 2).clamp(least_leeway, moving_leeway) }
 
-// The time for data that a group leaves its lightest radio.
+// The time for data that a group leaves its lightest radio, however good the clocks are.
 pub fn least_share(guard: Length) -> Length { 2 * group_leeway(guard) }
 
 pub fn Sharing.is_group(self) -> Bool { @group is not none }

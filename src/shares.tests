@@ -1,6 +1,7 @@
 import random
 import ./layouts { Change, Layout, Link, Miss }
 import ./network { Network, Outcome, Setup }
+import ./radio { MaxDrift }
 import ./samples { any_links, any_weight, collisions_since, data_in, every_miss, outcomes_of }
 import ./slots { no_slot }
 
@@ -152,6 +153,7 @@ test "nearly the whole cycle passes from one radio to another, through eight lig
 test "fair slots never overlap, and a pair's fill the cycle exactly" (
   places: List<(Phase, Weight)>,
   guard: u16,
+  worst_drift: MaxDrift,
   is_group: Bool,
 ) {
   var all = List<Turn>()
@@ -161,9 +163,10 @@ test "fair slots never overlap, and a pair's fill the cycle exactly" (
 
   roster = if is_group { roster_of(all.map(turn => RadioId(turn.radio))) } else { 0 }
   for edit turn in all { turn.roster = roster }
+  config = Config { beacon_length: 2000, guard, patience: 8, worst_drift }
   fair = all.filter_map(turn => {
     rivals = all.filter(other => other.radio != turn.radio)
-    by_weight(turn.radio, turn.weight, 2000, guard, rivals)?.fair_slot(turn.beacon, rivals)
+    by_weight(turn.radio, turn.weight, config, rivals)?.fair_slot(turn.beacon, rivals)
   })
 
   for i, slot in fair { expect not fair[..i].any(other => other.overlaps(slot)) }
