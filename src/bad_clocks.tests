@@ -1,8 +1,12 @@
 // Turns and steadiness where clocks are worse than the default.
 import random
 import ./layouts { Layout, Link }
-import ./network { Setup }
-import ./samples { any_links, any_weight, collisions_since, data_in, outcomes_of, silent_radios }
+import ./network { Outcome, Setup }
+import ./samples {
+  any_links, any_weight, beacon_times, collisions_since, data_in, outcomes_of, silent_radios,
+}
+import ./slots { cycle }
+import ./turns { RadioId }
 
 test "light sensors beside two heavy radios keep their turns at 1,000 ppm" {
   layout = layouts.parse("""
@@ -47,13 +51,36 @@ fn any_group(edit rng: random.Rng) -> Layout {
   layout
 }
 
-fn expect_lasting_turns(layout: Layout, seed: Int) {
-  outcomes = outcomes_of(layout, Setup { cycles: 1000, seed })
-  expect silent_radios(layout, outcomes, 400, 1000) == []
+fn expect_lasting_turns(layout: Layout, outcomes: [Outcome], cycles: Int) {
+  expect silent_radios(layout, outcomes, 400, cycles) == []
   expect collisions_since(outcomes, 400) == 0
 }
 
 test "in any group of free radios, each comes to send data in every cycle" (seed: u32) {
   var rng = random.new(seed)
-  expect_lasting_turns(any_group(edit rng), seed)
+  layout = any_group(edit rng)
+  expect_lasting_turns(layout, outcomes_of(layout, Setup { cycles: 1000, seed }), 1000)
+}
+
+// Whether the radio's beacons are a cycle apart by its own clock, from a cycle on. Each gap is
+// rounded to a tick by itself, since a fast clock can skip the reading at which a beacon is due.
+fn holds_place(layout: Layout, outcomes: [Outcome], id: RadioId, from: Int) -> Bool {
+  rate = cycle + (layout.stations[id].drift else panic("the layout gives its drift"))
+  times = beacon_times(outcomes, id).filter(time => time >= from * cycle)
+  errors = List.filled_by(times.size - 1, at => (times[at + 1] - times[at]) * rate - cycle * cycle)
+  errors.all(error => error.abs() < max(rate, cycle))
+}
+
+test "a lone steady gateway holds its place against eight sensors of weight 0" {
+  (drift, least_percent) = each((50, 90), (200, 75))
+  layout = layouts.parse("""
+    radio g place=steady drift={drift}
+    radio cam weight=100 drift=-{drift}
+    radio s1 s2 s3 s4 s5 s6 s7 s8 weight=0 drift=-{drift}
+    link g cam s1 s2 s3 s4 s5 s6 s7 s8
+    """)
+  outcomes = outcomes_of(layout, Setup { cycles: 5000 })
+  expect holds_place(layout, outcomes, 0, 5)
+  expect silent_radios(layout, outcomes, 20, 5000) == []
+  expect data_in(outcomes, 1, 4999) > least_percent * cycle / 100
 }

@@ -15,6 +15,12 @@ pub fn collisions_since(outcomes: [Outcome], first_cycle: Int) -> Int {
   outcomes.count(each => each.collision is not none and each.sent.start >= first_cycle * cycle)
 }
 
+pub fn beacon_times(outcomes: [Outcome], id: RadioId) -> List<Int> {
+  outcomes
+    .filter(each => each.sent.sender == id and each.sent.kind is :beacon)
+    .map(each => Int(each.sent.start))
+}
+
 // The ticks of data that a radio sent in one cycle.
 pub fn data_in(outcomes: [Outcome], sender: RadioId, number: Int) -> Int {
   outcomes.filter(each => each.sent.sender == sender and each.sent.kind is :data).sum(each => {

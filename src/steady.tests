@@ -1,15 +1,11 @@
 import random
 import ./layouts { Change, Layout }
 import ./network { Outcome, Setup }
-import ./samples { add_any_weights, any_links, collisions_since, data_in, outcomes_of }
+import ./samples {
+  add_any_weights, any_links, beacon_times, collisions_since, data_in, outcomes_of,
+}
 import ./slots { cycle }
 import ./turns { Weight }
-
-fn beacon_times(outcomes: [Outcome], id: RadioId) -> List<Int> {
-  outcomes
-    .filter(each => each.sent.sender == id and each.sent.kind is :beacon)
-    .map(each => Int(each.sent.start))
-}
 
 // Each move of a radio's beacon from a cycle on, in true time.
 fn moves_since(outcomes: [Outcome], id: RadioId, first_cycle: Int) -> List<Int> {
