@@ -84,3 +84,22 @@ test "a lone steady gateway holds its place against eight sensors of weight 0" {
   expect silent_radios(layout, outcomes, 20, 5000) == []
   expect data_in(outcomes, 1, 4999) > least_percent * cycle / 100
 }
+
+test "in any group, a lone steady radio comes to hold its place, and costs nobody a turn" (
+  seed: u32,
+) {
+  var rng = random.new(seed)
+  var layout = any_group(edit rng)
+  id = rng.below(layout.stations.size)
+  layout.stations[id].is_steady = true
+  if rng.chance(0.5) {
+    opposite = -(layout.stations[id].drift else panic("the layout gives its drift"))
+    for edit station in layout.stations {
+      if not station.is_steady { station.drift = opposite }
+    }
+  }
+
+  outcomes = outcomes_of(layout, Setup { cycles: 1000, seed })
+  expect holds_place(layout, outcomes, id, 400)
+  expect_lasting_turns(layout, outcomes, 1000)
+}
