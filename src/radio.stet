@@ -456,7 +456,7 @@ fn Radio.rivals(self) -> List<Turn> {
 
 // This is none while every weight that the radio knows of is the same as its own.
 fn Radio.sharing(self, rivals: [Turn]) -> Sharing? {
-  shares.by_weight(@id, @weight, @config, rivals)
+  shares.by_weight(@id, @weight, @anchor is not none, @config, rivals)
 }
 
 // One nudge from a random phase lands in the middle half of a gap, and most likely of a wide one.

@@ -30,7 +30,13 @@ pub type Sharing {
 }
 
 // This is none if all the weights are equal.
-pub fn by_weight(radio: RadioId, weight: Weight, config: Config, rivals: [Turn]) -> Sharing? {
+pub fn by_weight(
+  radio: RadioId,
+  weight: Weight,
+  is_steady: Bool,
+  config: Config,
+  rivals: [Turn],
+) -> Sharing? {
   claim (result is none) == every rival in rivals { rival.weight == weight }
   claim if result is some(made) {
     made.radio == radio
@@ -48,7 +54,7 @@ pub fn by_weight(radio: RadioId, weight: Weight, config: Config, rivals: [Turn])
 
   roster = roster_of(weights.keys())
   Config { beacon_length, guard, .. } = config
-  for_drift = drift_leeway(config)
+  for_drift = drift_leeway(config, is_steady or rivals.any(rival => rival.is_steady))
   sharing = Sharing {
     radio,
     weight,
@@ -69,8 +75,11 @@ pub fn by_weight(radio: RadioId, weight: Weight, config: Config, rivals: [Turn])
 
 // A beacon keeps up with other clocks only by being nudged, which takes a wider gap on one side
 // than on the other. Those differences add up along a row of light radios, and the narrowest gap
-// still needs room for data and for moving. The factor was found by trial.
-fn drift_leeway(config: Config) -> Leeway { least_leeway + 12 * config.excess_drift() }
+// still needs room for data and for moving. Free radios meet each other halfway, but a steady one
+// leaves all the following to the others. Both factors were found by trial, for a row of nine.
+fn drift_leeway(config: Config, is_any_steady: Bool) -> Leeway {
+  least_leeway + config.excess_drift() * if is_any_steady { 40 } else { 12 }
+}
 
 // The guard grows with drift.
 fn group_leeway(guard: Length) -> Leeway { (guard / 2).clamp(least_leeway, moving_leeway) }

@@ -166,7 +166,8 @@ test "fair slots never overlap, and a pair's fill the cycle exactly" (
   config = Config { beacon_length: 2000, guard, patience: 8, worst_drift }
   fair = all.filter_map(turn => {
     rivals = all.filter(other => other.radio != turn.radio)
-    by_weight(turn.radio, turn.weight, config, rivals)?.fair_slot(turn.beacon, rivals)
+    by_weight(turn.radio, turn.weight, turn.is_steady, config, rivals)
+      ?.fair_slot(turn.beacon, rivals)
   })
 
   for i, slot in fair { expect not fair[..i].any(other => other.overlaps(slot)) }
