@@ -103,3 +103,18 @@ test "in any group, a lone steady radio comes to hold its place, and costs nobod
   expect holds_place(layout, outcomes, id, 400)
   expect_lasting_turns(layout, outcomes, 1000)
 }
+
+test "six radios at 1,000 ppm all get a turn, although two steady ones hem in two others" {
+  layout = layouts.parse("""
+    radio a drift=-1000
+    radio b drift=1000 place=steady
+    radio c drift=-1000 place=steady start=eager
+    radio d drift=1000
+    radio e drift=-1000
+    radio f drift=1000
+    link a b c d e f
+    """)
+  outcomes = outcomes_of(layout, Setup { cycles: 5000, seed: 2438 })
+  expect silent_radios(layout, outcomes, 100, 5000) == []
+  expect collisions_since(outcomes, 100) == 0
+}
