@@ -118,3 +118,13 @@ test "six radios at 1,000 ppm all get a turn, although two steady ones hem in tw
   expect silent_radios(layout, outcomes, 100, 5000) == []
   expect collisions_since(outcomes, 100) == 0
 }
+
+test "in any group with several steady radios, each comes to send data in every cycle" (seed: u32) {
+  var rng = random.new(seed)
+  var layout = any_group(edit rng)
+  for _ in 0..rng.between(2, 6) {
+    layout.stations[rng.below(layout.stations.size)].is_steady = true
+  }
+
+  expect_lasting_turns(layout, outcomes_of(layout, Setup { cycles: 1500, seed }), 1500)
+}
