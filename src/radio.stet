@@ -115,9 +115,10 @@ spec fn Config.may_move(self, own: Slot, neighbor: Neighbor, from: Phase, move: 
 
 spec fn Radio.is_calm(self) -> Bool { not @has_collided and @noise.is_empty() }
 
-// Whether two beacons have room between them for two guards and 0.4% of the cycle.
+// Whether two beacons have room between them for two guards and 0.4% of the cycle, and for
+// any drift beyond 20 ppm.
 spec fn Config.are_far_apart(self, a: Phase, b: Phase) -> Bool {
-  room = @beacon_length + 2 * @guard + 4000
+  room = @beacon_length + 2 * @guard + 4000 + 24 * max(@worst_drift - 20, 0)
   room <= distance(a, b) <= cycle - room
 }
 
@@ -510,11 +511,14 @@ fn Radio.plan_next_turn(edit self, now: Int) {
   }
 
   // A steady one's moves only away from the nearest rival, and only until the gap between them has
-  // room for two guards and three quarters of the least share.
+  // room for two guards, three quarters of the least share and any drift beyond 20 ppm.
   claim if @anchor is not none
       and (old self).is_calm()
       and gaps_around(@id, phase_of(now), known_rivals) is some(gaps) {
-    room = @config.beacon_length + 2 * @config.guard + 3 * @config.guard.clamp(1000, 5000) / 4
+    room = @config.beacon_length
+      + 2 * @config.guard
+      + 3 * @config.guard.clamp(1000, 5000) / 4
+      + 24 * max(@config.worst_drift - 20, 0)
     step = @next_beacon - now - cycle
     (step <= 0 or (gaps.before < gaps.after and gaps.before + step <= room))
       and (step >= 0 or (gaps.after < gaps.before and gaps.after - step <= room))

@@ -55,8 +55,13 @@ pub fn shortfall(gaps: Gaps, config: Config, rivals: [Turn], sharing: Sharing?) 
   // Light radios rest with the least share between their beacons, so a cramped gap has less. Drift
   // presses them closer to a group's only steady radio, but seldom does harm, since nothing presses
   // from the other side. So that one holds on until the last moment.
-  is_only_one = (sharing?.is_group() else false) and not rivals.any(rival => rival.is_steady)
+  has_steady_rival = rivals.any(rival => rival.is_steady)
+  is_only_one = (sharing?.is_group() else false) and not has_steady_rival
   share = shares.least_share(config.guard)
   data_time = if is_only_one { share / 10 } else { 3 * share / 4 }
-  max(config.overhead() + data_time - min(gaps.before, gaps.after), 0)
+
+  // The rival also needs room to move in, after drift has shifted the reports of its slot. Between
+  // steady radios, that has to outlast the wait, while the gap closes at twice the drift.
+  for_drift = config.excess_drift() * (8 + if has_steady_rival { 2 * wait } else { 0 })
+  max(config.overhead() + data_time + for_drift - min(gaps.before, gaps.after), 0)
 }
