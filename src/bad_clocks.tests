@@ -128,3 +128,15 @@ test "in any group with several steady radios, each comes to send data in every 
 
   expect_lasting_turns(layout, outcomes_of(layout, Setup { cycles: 1500, seed }), 1500)
 }
+
+test "two free radios with like clocks get turns, although their beacons start almost touching" {
+  layout = layouts.parse("""
+    radio a b c d drift=-500
+    radio e f g drift=1000
+    radio h i j drift=-1000
+    link a b c d e f g h i j
+    """)
+  outcomes = outcomes_of(layout, Setup { cycles: 1000, seed: each(438, 491) })
+  expect silent_radios(layout, outcomes, 200, 1000) == []
+  expect collisions_since(outcomes, 0) == 0
+}
