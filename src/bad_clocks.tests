@@ -140,3 +140,28 @@ test "two free radios with like clocks get turns, although their beacons start a
   expect silent_radios(layout, outcomes, 200, 1000) == []
   expect collisions_since(outcomes, 0) == 0
 }
+
+// A seed with which the first beacons of radios 1 and 2 are under 500 ticks from touching.
+fn seed_for_close_pair(layout: Layout, edit rng: random.Rng) -> Int {
+  loop {
+    seed = rng.below(1_000_000)
+    outcomes = outcomes_of(layout, Setup { cycles: 5, seed })
+    gap = (beacon_times(outcomes, 1)[0] - beacon_times(outcomes, 2)[0]).abs()
+    if 2000 < gap < 2500 { return seed }
+  }
+}
+
+test "in any group, two like clocks that start side by side come to send data" (seed: u32) {
+  var rng = random.new(seed)
+  var layout = any_group(edit rng)
+  while layout.stations.size < 4 { layout = any_group(edit rng) }
+  drift = rng.between(-1000, 1000)
+  for edit station in layout.stations[1..3] {
+    station.drift = drift
+    station.is_eager = false
+    station.is_steady = rng.chance(0.3)
+  }
+
+  setup = Setup { cycles: 600, seed: seed_for_close_pair(layout, edit rng) }
+  expect_lasting_turns(layout, outcomes_of(layout, setup), 600)
+}
