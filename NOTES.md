@@ -1,7 +1,11 @@
 # Notes
 
 ## Open questions
-None.
+- **May a report change where keeping it would leave radios without a turn?** Rule 9 clashes with rules 4
+  and 10 on a few inputs. In a room with `a b c d drift=-500`, `e f g drift=1000` and `h i j drift=-1000`,
+  and `--seed 438`, keeping the report means that `b` and `d` never send data. We put turns first, so rule 9
+  gives way in a run where a radio ends a stall of 100 cycles, as README.md describes. A radio can't be
+  sure that its stall would never have ended, so that could also change a run which was only very slow.
 
 ## Rules that must always hold
 1. A radio never claims a data slot that overlaps one it knows of within two hops, whatever its weight.
@@ -20,7 +24,7 @@ None.
 8. A steady radio never moves its beacon just to even out the turns. While it knows of a neighbor, it
    holds its place by its own clock, unless rule 4 or 6 is at stake.
 9. A layout with no steady radio keeps its report, byte for byte, if its weights are all equal, or if
-   guard and patience are the defaults and no clock is off by over 20 ppm.
+   guard and patience are the defaults and no clock is off by over 20 ppm. See the question above.
 10. In a group of up to ten, with clocks off by up to 1,000 ppm and otherwise default settings, every
     radio with a weight above 0 comes to send data in every cycle.
 11. Steady beacons that overlap come apart.

@@ -5,6 +5,7 @@ import ./shares { Sharing }
 import ./slots {
   Length, Phase, Slot, are_apart, covers, cycle, distance, is_inside, no_slot, phase_of,
 }
+import ./stalls { Stall }
 import ./steady { Anchor }
 import ./turns {
   RadioId, Roster, Turn, Weight, default_weight, gaps_around, give_way, is_clear_of,
@@ -79,6 +80,7 @@ pub type Radio {
   next_weight: Weight = default_weight,  // from the next beacon on
   roster: Roster = 0,
   anchor: Anchor? = none,  // A free radio has none.
+  stall: Stall = Stall(),
   neighbors: Map<RadioId, Neighbor> = Map(),
   last_beacon: Slot = no_slot,  // with a margin at each end
   noise: List<Slot> = [],       // since the last beacon
@@ -129,11 +131,15 @@ spec fn Radio.has_room_at(self, beacon: Phase) -> Bool {
   }
 }
 
+spec fn Radio.ends_stall(self, move: Int) -> Bool {
+  @stall.cycles >= 100 and move.abs() <= @config.guard
+}
+
 // A radio that only listens until its survey ends.
 pub fn Radio.new(id: RadioId, config: Config, take rng: random.Rng, now: Int) -> Radio {
   claim result.id == id and result.config == config and result.neighbors.is_empty()
   claim result.slot.length == 0 and result.survey_ends == now + 3 * cycle
-  claim result.is_calm() and result.last_beacon.length == 0
+  claim result.is_calm() and result.last_beacon.length == 0 and result.stall.cycles == 0
 
   survey_ends = now + survey_length
   Radio {
@@ -151,7 +157,7 @@ pub fn Radio.new(id: RadioId, config: Config, take rng: random.Rng, now: Int) ->
 pub fn Radio.eager(id: RadioId, config: Config, take rng: random.Rng, now: Int) -> Radio {
   claim result.id == id and result.config == config and result.neighbors.is_empty()
   claim result.slot.length == 0 and result.survey_ends == now + 3 * cycle
-  claim result.is_calm() and result.last_beacon.length == 0
+  claim result.is_calm() and result.last_beacon.length == 0 and result.stall.cycles == 0
 
   Radio { ..Radio.new(id, config, rng, now), has_place: true, next_beacon: now }
 }
@@ -215,7 +221,7 @@ pub fn Radio.hear(edit self, beacon: Beacon, began_at: Int) {
 
   claim @next_beacon == old @next_beacon and @has_place == old @has_place
   claim @weight == old @weight and @next_weight == old @next_weight
-  claim identical(@anchor, old @anchor)
+  claim identical(@anchor, old @anchor) and identical(@stall, old @stall)
   claim is_inside(@slot, old @slot)
   claim if @neighbors.get(sender) is some(heard) and respects(old @slot, heard) {
     @slot == old @slot
@@ -349,12 +355,18 @@ pub fn Radio.act(edit self, now: Int) -> Action {
   }
 
   // Unless it collided or the radio is alone, a beacon moves only within the radio's own slot, and
-  // only in time that every neighbor has reported back.
+  // only in time that every neighbor has reported back. After a long stall, it may go up to a
+  // guard.
   claim if result is :send_beacon(_, _) and not old @has_collided {
     move = @next_beacon - now - cycle
-    every id, known in old @neighbors {
+    @ends_stall(move) or every id, known in old @neighbors {
       if @neighbors.has(id) { @config.may_move(old @slot, known, phase_of(now), move) }
     }
+  }
+
+  // A stall counts only the beacons in a row that had a rival's too near.
+  claim if result is :send_beacon(_, _) {
+    @stall.cycles <= (if (old self).has_room_at(phase_of(now)) { 0 } else { old @stall.cycles + 1 })
   }
 
   // A steady radio stays steady, and counts only the beacons that had noise or lacked room.
@@ -537,7 +549,10 @@ fn Radio.plan_next_turn(edit self, now: Int) {
       or anchor.cramped_cycles > 8
   }
 
-  claim if not old @has_collided {
+  claim if (old self).can_move(phase_of(now)) { @stall.cycles == 0 }
+  claim @stall.cycles
+    <= (if (old self).has_room_at(phase_of(now)) { 0 } else { old @stall.cycles + 1 })
+  claim if not old @has_collided and not @ends_stall(@next_beacon - now - cycle) {
     every _, known in old @neighbors {
       @config.may_move(old @slot, known, phase_of(now), @next_beacon - now - cycle)
     }
@@ -553,6 +568,7 @@ fn Radio.plan_next_turn(edit self, now: Int) {
     anchor.observe(rivals, is_noisy, shortfall else 0)
   }
 
+  @stall = @next_stall(now, rivals)
   move = @choose_move(phase_of(now), rivals, sharing)
   @next_beacon = now + cycle + move
   beacon = phase_of(@next_beacon)
@@ -572,10 +588,45 @@ fn Radio.plan_next_turn(edit self, now: Int) {
 
 fn Radio.is_noisy(self) -> Bool { @has_collided or not @noise.is_empty() }
 
+fn Radio.can_move(self, beacon: Phase) -> Bool {
+  room = @confirmed_slot().reach(beacon)
+  max(room.before, room.after - @config.beacon_length) > @config.guard
+}
+
+// Noise and silent neighbors also hold a beacon still, but they pass by themselves.
+fn Radio.next_stall(self, now: Int, rivals: [Turn]) -> Stall {
+  if @can_move(phase_of(now)) or @is_noisy() or not @is_known_to_neighbors() { return Stall() }
+  if @neighbors.any((_, neighbor) => now - neighbor.heard_at > survey_length) { return Stall() }
+  gaps = gaps_around(@id, phase_of(now), rivals) else return Stall()
+  gap = min(gaps.before, gaps.after)
+  if gap < @config.overhead() { @stall.extended(gap) } else { Stall() }
+}
+
+// Whether beacons and guards fill over half of the cycle. A long stall may then be just a wait for
+// the crowd to spread out.
+fn Radio.is_crowded(self, rivals: [Turn]) -> Bool {
+  radios = Set.of(rivals.map(rival => rival.radio)).size + 1
+  radios * @config.overhead() > cycle / 2
+}
+
+// The beacon stays inside the confirmed slot, so that moving it can't cause a collision. To end a
+// stall it may use its guard, where no rival sends data.
+fn Radio.allowed_moves(self, beacon: Phase, rivals: [Turn]) -> (Int, Int) {
+  if @stall.has_lasted() and not @is_crowded(rivals) {
+    step = min(@config.guard, max_move)
+    return (-step, step)
+  }
+
+  room = @confirmed_slot().reach(beacon)
+  earliest = -(room.before - @config.guard).clamp(0, max_move)
+  latest = (room.after - @config.guard - @config.beacon_length).clamp(0, max_move)
+  (earliest, latest)
+}
+
 // How much later than a cycle from now the next beacon should be.
 fn Radio.choose_move(edit self, beacon: Phase, rivals: [Turn], sharing: Sharing?) -> Int {
   claim -max_move <= result <= max_move
-  claim if not rivals.is_empty() and not @has_collided {
+  claim if not rivals.is_empty() and not @has_collided and not @ends_stall(result) {
     every _, known in @neighbors { @config.may_move(@slot, known, beacon, result) }
   }
 
@@ -593,11 +644,7 @@ fn Radio.choose_move(edit self, beacon: Phase, rivals: [Turn], sharing: Sharing?
   // A radio that hears nobody may be in lockstep with everybody.
   gaps = gaps_around(@id, beacon, rivals) else return @choose_jump(beacon, rivals)
 
-  // The beacon stays inside the confirmed slot, so that moving it can't cause a collision.
-  room = @confirmed_slot().reach(beacon)
-  earliest = -(room.before - @config.guard).clamp(0, max_move)
-  latest = (room.after - @config.guard - @config.beacon_length).clamp(0, max_move)
-
+  (earliest, latest) = @allowed_moves(beacon, rivals)
   if @anchor is some(anchor) and not anchor.yields_to_noise(@has_collided) {
     return anchor.step_aside(gaps).clamp(earliest, latest)
   }

@@ -253,3 +253,29 @@ test "a radio that hears nobody moves its beacon by chance" {
   expect moves.size == 20 and moves.all(move => move.abs() <= 250_000)
   expect moves.any(move => move.abs() > 125_000)
 }
+
+// The cycle and size of radio 0's first move, if radio 1's beacon starts 3000 ticks after its own
+// and never reports its slot back. Radio 1 also reports `hidden` others, far from both.
+fn first_move_in_stall(drift: Int, hidden: Size, cycles_heard: Int) -> (Int, Int)? {
+  var radio = Radio { ..ready_radio(), config: Config { ..config, guard: 1000, patience: 1000 } }
+  others = List.filled_by(hidden, id => turn_at(id + 2, 500_000))
+  for number in 0..300 {
+    if number < cycles_heard {
+      rival = Turn { radio: 1, beacon: 3000 + number * drift, slot: no_slot }
+      radio.hear_at((number - 1) * cycle + rival.beacon, rival, [unclaimed] + others)
+    }
+
+    _ = radio.send_next_beacon()
+    move = radio.next_beacon - (number + 1) * cycle
+    if move != 0 { return (number, move) }
+  }
+
+  none
+}
+
+test "a stalled beacon moves a guard, unless drift, a crowd or a silent neighbor may yet free it" {
+  expect first_move_in_stall(0, 123, 300) == (99, -1000)
+  expect first_move_in_stall(each(-1, 1), 0, 300) is none
+  expect first_move_in_stall(0, 124, 300) is none
+  expect first_move_in_stall(0, 0, 90) is none
+}
