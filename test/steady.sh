@@ -283,3 +283,284 @@ a          8       33.1%     17.4%        9       0         0
 b          3       33.1%     15.9%       10       0         0
 c          8       33.0%     18.9%        9       0         0
 END
+
+# Writes the file layout. The arguments are the number of visitors, the cycles from one to the next
+# and the gateway's options.
+write_visitors() {
+  printf 'radio g %s\nradio a\nlink g a\n' "$3" > layout
+  for i in $(seq 0 $(($1 - 1))); do
+    echo "radio v$i wakes=$((20 + $2 * i)) leaves=$((24 + $2 * i))"
+    echo "link g a v$i"
+  done >> layout
+}
+
+# Visitors that leave before they're heard don't move it.
+write_visitors 12 5 'place=steady drift=0'
+expect_report --cycles 100 --every 10 --all-collisions <<'END'
+14 radios, 25 links, 100 cycles, seed 1
+A cycle is 1000000 ticks, a beacon 2000 and a guard 384.
+
+Turns: a letter is a beacon, * several beacons, = data and ! a collision
+cycle                                                                      lost
+    0  |                                                                |
+   10  |=============b=============== ================a=================|
+   20  |==============b===============================a=================|
+   30  |              b                               a=================|     4
+   40  |              b                               a                 |     5
+   50  |              b                               a                 |     4
+   60  |              b=============== ===============a=============== =|     4
+   70  |              b                               a=================|     4
+   80  |              b===============================a=================|     4
+   90  |==============b===============================a=================|
+   99  |==============b===============================a=================|
+
+Cycle 99, radio by radio
+    g  |                               ===============a================ |
+    a  |==============b================                                =|
+   v0  |                                                                |
+   v1  |                                                                |
+   v2  |                                                                |
+   v3  |                                                                |
+   v4  |                                                                |
+   v5  |                                                                |
+   v6  |                                                                |
+   v7  |                                                                |
+   v8  |                                                                |
+   v9  |                                                                |
+  v10  |                                                                |
+  v11  |                                                                |
+
+Collisions: 25 lost, the last in cycle 78
+  23.478866  g's data was lost at a to v0's beacon
+  23.517715  v0's beacon was lost at g to g's data
+  28.229433  a's data was lost at g to v1's beacon
+  28.413107  v1's beacon was lost at g to a's data
+  32.979305  a's data was lost at g to v2's beacon
+  33.029509  v2's beacon was lost at g to a's data
+  38.729484  g's data was lost at a to v3's beacon
+  38.977759  v3's beacon was lost at g to g's data
+  38.978803  a's data was lost at g to v3's beacon
+  42.979082  a's data was lost at g to v4's beacon
+  43.035900  v4's beacon was lost at g to a's data
+  48.729484  g's data was lost at a to v5's beacon
+  48.970396  v5's beacon was lost at g to g's data
+  53.729484  g's data was lost at a to v6's beacon
+  53.865766  v6's beacon was lost at g to g's data
+  57.978651  a's data was lost at g to v7's beacon
+  58.021965  v7's beacon was lost at g to a's data
+  62.978607  a's data was lost at g to v8's beacon
+  63.031761  v8's beacon was lost at g to a's data
+  68.478709  g's data was lost at a to v9's beacon
+  68.480937  v9's beacon was lost at g to g's data
+  73.978866  a's data was lost at g to v10's beacon
+  73.987629  v10's beacon was lost at g to a's data
+  77.981093  a's data was lost at g to v11's beacon
+  78.070948  v11's beacon was lost at g to a's data
+
+Share of airtime, as data that didn't collide
+radio  drift  last cycle  while on  beacons  missed  collided
+g          0       49.7%     33.6%       97       0         5
+a          1       49.7%     32.5%       96       0         8
+v0        -4        0.0%      0.0%        1       0         1
+v1       -15        0.0%      0.0%        1       0         1
+v2        -5        0.0%      0.0%        1       0         1
+v3         2        0.0%      0.0%        1       0         1
+v4        19        0.0%      0.0%        1       0         1
+v5         7        0.0%      0.0%        1       0         1
+v6        16        0.0%      0.0%        1       0         1
+v7         0        0.0%      0.0%        1       0         1
+v8       -18        0.0%      0.0%        1       0         1
+v9         0        0.0%      0.0%        1       0         1
+v10       -6        0.0%      0.0%        1       0         1
+v11      -12        0.0%      0.0%        1       0         1
+END
+
+# Nor do more of them.
+write_visitors 20 5 place=steady
+expect_report --cycles 140 --every 20 --seed 5 --all-collisions <<'END'
+22 radios, 41 links, 140 cycles, seed 5
+A cycle is 1000000 ticks, a beacon 2000 and a guard 404.
+
+Turns: a letter is a beacon, * several beacons, = data and ! a collision
+cycle                                                                      lost
+    0  |                                                                |
+   20  |======================b===============================a=========|
+   40  |                      b                               a=========|     8
+   60  |                      b                               a=========|     8
+   80  |                      b                               a=========|     8
+  100  |                      b                               a=========|     8
+  120  |                      b                               a         |     8
+  139  |======================b===============================a=========|
+
+Cycle 139, radio by radio
+    g  |=======                                ===============a=========|
+    a  |       ===============b================                         |
+   v0  |                                                                |
+   v1  |                                                                |
+   v2  |                                                                |
+   v3  |                                                                |
+   v4  |                                                                |
+   v5  |                                                                |
+   v6  |                                                                |
+   v7  |                                                                |
+   v8  |                                                                |
+   v9  |                                                                |
+  v10  |                                                                |
+  v11  |                                                                |
+  v12  |                                                                |
+  v13  |                                                                |
+  v14  |                                                                |
+  v15  |                                                                |
+  v16  |                                                                |
+  v17  |                                                                |
+  v18  |                                                                |
+  v19  |                                                                |
+
+Collisions: 40 lost, the last in cycle 118
+  23.608363  g's data was lost at a to v0's beacon
+  23.708018  v0's beacon was lost at g to g's data
+  28.608277  g's data was lost at a to v1's beacon
+  28.725818  v1's beacon was lost at g to g's data
+  33.358830  a's data was lost at g to v2's beacon
+  33.512436  v2's beacon was lost at g to a's data
+  38.359145  a's data was lost at g to v3's beacon
+  38.531775  v3's beacon was lost at g to a's data
+  43.108628  a's data was lost at g to v4's beacon
+  43.167644  v4's beacon was lost at g to a's data
+  48.109339  a's data was lost at g to v5's beacon
+  48.126493  v5's beacon was lost at g to a's data
+  52.859235  g's data was lost at a to v6's beacon
+  53.059240  v6's beacon was lost at g to g's data
+  58.608810  g's data was lost at a to v7's beacon
+  58.693371  v7's beacon was lost at g to g's data
+  63.608485  g's data was lost at a to v8's beacon
+  63.681541  v8's beacon was lost at g to g's data
+  67.859370  g's data was lost at a to v9's beacon
+  68.042504  v9's beacon was lost at g to g's data
+  73.359502  a's data was lost at g to v10's beacon
+  73.583826  v10's beacon was lost at g to a's data
+  78.359544  a's data was lost at g to v11's beacon
+  78.497357  v11's beacon was lost at g to a's data
+  82.859505  g's data was lost at a to v12's beacon
+  83.021641  v12's beacon was lost at g to g's data
+  87.859550  g's data was lost at a to v13's beacon
+  88.040351  v13's beacon was lost at g to g's data
+  93.359442  a's data was lost at g to v14's beacon
+  93.517292  v14's beacon was lost at g to a's data
+  98.609401  g's data was lost at a to v15's beacon
+  98.659719  v15's beacon was lost at g to g's data
+  103.359688  a's data was lost at g to v16's beacon
+  103.556129  v16's beacon was lost at g to a's data
+  107.859730  g's data was lost at a to v17's beacon
+  108.038571  v17's beacon was lost at g to g's data
+  113.359756  a's data was lost at g to v18's beacon
+  113.487459  v18's beacon was lost at g to a's data
+  118.859829  g's data was lost at a to v19's beacon
+  118.991582  v19's beacon was lost at g to g's data
+
+Share of airtime, as data that didn't collide
+radio  drift  last cycle  while on  beacons  missed  collided
+g         -9       49.7%     31.4%      137       0        11
+a          6       49.7%     31.6%      136       0         9
+v0         1        0.0%      0.0%        1       0         1
+v1         0        0.0%      0.0%        1       0         1
+v2        -6        0.0%      0.0%        1       0         1
+v3        20        0.0%      0.0%        1       0         1
+v4        -6        0.0%      0.0%        1       0         1
+v5         3        0.0%      0.0%        1       0         1
+v6         7        0.0%      0.0%        1       0         1
+v7        -1        0.0%      0.0%        1       0         1
+v8        -7        0.0%      0.0%        1       0         1
+v9       -18        0.0%      0.0%        1       0         1
+v10        5        0.0%      0.0%        1       0         1
+v11      -13        0.0%      0.0%        1       0         1
+v12        2        0.0%      0.0%        1       0         1
+v13        7        0.0%      0.0%        1       0         1
+v14       11        0.0%      0.0%        1       0         1
+v15        3        0.0%      0.0%        1       0         1
+v16       -5        0.0%      0.0%        1       0         1
+v17       -9        0.0%      0.0%        1       0         1
+v18       -7        0.0%      0.0%        1       0         1
+v19       -2        0.0%      0.0%        1       0         1
+END
+
+# Nor do ones that come after a long calm.
+write_visitors 12 15 place=steady
+expect_report --cycles 220 --every 20 --all-collisions <<'END'
+14 radios, 25 links, 220 cycles, seed 1
+A cycle is 1000000 ticks, a beacon 2000 and a guard 384.
+
+Turns: a letter is a beacon, * several beacons, = data and ! a collision
+cycle                                                                      lost
+    0  |                                                                |
+   20  |================b===============================a===============|
+   40  |                b===============================a===============|     4
+   60  |================b===============================a===============|     2
+   80  |================b===============================a===============|     2
+  100  |               b                                a===============|     4
+  120  |================b===============================a===============|     2
+  140  |================b===============================a===============|     2
+  160  |               b                               a================|     4
+  180  |===============b===============================a================|     2
+  200  |===============b===============================a================|     2
+  219  |===============b===============================a================|
+
+Cycle 219, radio by radio
+    g  |                                ===============a================|
+    a  |===============b================                                |
+   v0  |                                                                |
+   v1  |                                                                |
+   v2  |                                                                |
+   v3  |                                                                |
+   v4  |                                                                |
+   v5  |                                                                |
+   v6  |                                                                |
+   v7  |                                                                |
+   v8  |                                                                |
+   v9  |                                                                |
+  v10  |                                                                |
+  v11  |                                                                |
+
+Collisions: 24 lost, the last in cycle 188
+  23.002472  a's data was lost at g to v0's beacon
+  23.056176  v0's beacon was lost at g to a's data
+  38.002355  a's data was lost at g to v1's beacon
+  38.019919  v1's beacon was lost at g to a's data
+  53.252849  a's data was lost at g to v2's beacon
+  53.448365  v2's beacon was lost at g to a's data
+  68.752711  g's data was lost at a to v3's beacon
+  68.976526  v3's beacon was lost at g to g's data
+  83.252608  a's data was lost at g to v4's beacon
+  83.428927  v4's beacon was lost at g to a's data
+  98.501866  g's data was lost at a to v5's beacon
+  98.586554  v5's beacon was lost at g to g's data
+  113.252368  a's data was lost at g to v6's beacon
+  113.423222  v6's beacon was lost at g to a's data
+  128.001635  a's data was lost at g to v7's beacon
+  128.025699  v7's beacon was lost at g to a's data
+  143.001514  a's data was lost at g to v8's beacon
+  143.026164  v8's beacon was lost at g to a's data
+  158.501386  g's data was lost at a to v9's beacon
+  158.622392  v9's beacon was lost at g to g's data
+  173.001276  a's data was lost at g to v10's beacon
+  173.095205  v10's beacon was lost at g to a's data
+  188.501147  g's data was lost at a to v11's beacon
+  188.598345  v11's beacon was lost at g to g's data
+
+Share of airtime, as data that didn't collide
+radio  drift  last cycle  while on  beacons  missed  collided
+g          8       49.7%     42.5%      217       0         4
+a          3       49.7%     42.1%      217       0         8
+v0         8        0.0%      0.0%        1       0         1
+v1       -18        0.0%      0.0%        1       0         1
+v2        15        0.0%      0.0%        1       0         1
+v3        18        0.0%      0.0%        1       0         1
+v4        18        0.0%      0.0%        1       0         1
+v5         4        0.0%      0.0%        1       0         1
+v6       -17        0.0%      0.0%        1       0         1
+v7       -19        0.0%      0.0%        1       0         1
+v8        -2        0.0%      0.0%        1       0         1
+v9         5        0.0%      0.0%        1       0         1
+v10       -4        0.0%      0.0%        1       0         1
+v11       -5        0.0%      0.0%        1       0         1
+END
