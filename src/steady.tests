@@ -40,6 +40,19 @@ test "nor for a long stream of newcomers that spoil its data" {
   expect moves_since(outcomes, 0, 6).is_empty()
 }
 
+test "nor for any number of brief visitors, five or more cycles apart" (seed: u32) {
+  var rng = random.new(seed), wakes = 20
+  var text = "radio g place=steady drift=0\nradio a\nlink g a\n"
+  longest_interval = [5, 6, 20][rng.below(3)]
+  for id in 0..rng.between(1, 100) {
+    text.add("radio v{id} wakes={wakes} leaves={wakes + 4}\nlink g a v{id}\n")
+    wakes += rng.between(5, longest_interval)
+  }
+
+  outcomes = outcomes_of(layouts.parse(text), Setup { cycles: wakes + 10, seed, max_drift: 20 })
+  expect moves_since(outcomes, 0, 20) == []
+}
+
 // Radios a to d wake into the layout as steady ones, and take up the given places in cycle 22. Each
 // has two free neighbors of its own, so it hears one before its second beacon. The clocks have to
 // be true.
