@@ -62,6 +62,7 @@ data Neighbor {
   overheard: List<Turn>,  // without our own turn
   // The part of our slot that it reported back, or none if it hasn't heard of us.
   granted: Slot?,
+  had_noise: Bool,
 }
 
 spec fn respects(slot: Slot, neighbor: Neighbor) -> Bool {
@@ -236,10 +237,11 @@ pub fn Radio.hear(edit self, beacon: Beacon, began_at: Int) {
   prove is_inside(@slot, old @slot)  // So it's still clear of what the other neighbors said.
   prove every _, neighbor in @neighbors { respects(@slot, neighbor) }
   granted = beacon.overheard.first_where(other => other.radio == @id)?.slot.shifted(origin)
-  @neighbors[turn.radio] = Neighbor { heard_at: began_at, turn, overheard, granted }
+  had_noise = not beacon.noise.is_empty()
+  @neighbors[turn.radio] = Neighbor { heard_at: began_at, turn, overheard, granted, had_noise }
 
   // A collision means that someone is unknown to someone else, and data may be drowning them out.
-  if not beacon.noise.is_empty() { @paused_until = began_at + pause_length }
+  if had_noise { @paused_until = began_at + pause_length }
   if beacon.noise.any(noise => noise.shifted(origin).overlaps(@last_beacon)) {
     @has_collided = true
   }
@@ -565,7 +567,8 @@ fn Radio.plan_next_turn(edit self, now: Int) {
   if edit @anchor is some(anchor) {
     shortfall = gaps_around(@id, phase_of(now), rivals)
       .map(gaps => steady.shortfall(gaps, @config, rivals, sharing))
-    anchor.observe(rivals, is_noisy, shortfall else 0)
+    is_all_clear = not @neighbors.any((_, neighbor) => neighbor.had_noise)
+    anchor.observe(rivals, is_noisy, is_all_clear, shortfall else 0)
   }
 
   @stall = @next_stall(now, rivals)

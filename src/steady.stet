@@ -8,10 +8,13 @@ import ./turns { Gaps, RadioId, Turn }
 // The cycles for which a steady radio puts up with trouble of its own.
 const wait = 8
 
+// A pause in the data can hide a collision for two cycles, but not for this many.
+const least_calm = 3
+
 // What a steady radio remembers of the trouble near it.
 pub type Anchor {
   met: Set<RadioId> = Set(),              // every rival that it has ever known of
-  pub readonly noisy_cycles: Size = 0,    // since the last new rival or long calm
+  pub readonly noisy_cycles: Size = 0,    // since the last new rival or calm spell
   pub readonly calm_cycles: Size = 0,     // in a row
   pub readonly shortfall: Size = 0,       // at the last beacon
   pub readonly cramped_cycles: Size = 0,  // in a row
@@ -19,24 +22,36 @@ pub type Anchor {
 
 pub fn Anchor.new() -> Anchor { Anchor {} }
 
-// Call this once at each beacon.
-pub fn Anchor.observe(edit self, rivals: [Turn], is_noisy: Bool, short_by: Size) {
+// Call this once at each beacon. `is_all_clear` says that no neighbor's latest beacon reported
+// noise.
+pub fn Anchor.observe(
+  edit self,
+  rivals: [Turn],
+  is_noisy: Bool,
+  is_all_clear: Bool,
+  short_by: Size,
+) {
   claim @shortfall == short_by
   claim @cramped_cycles == if short_by > 0 { old @cramped_cycles + 1 } else { 0 }
   claim @noisy_cycles <= old @noisy_cycles + if is_noisy { 1 } else { 0 }
   claim (@calm_cycles == 0) == is_noisy
+  claim is_noisy or @calm_cycles == old @calm_cycles + 1
+  claim if @calm_cycles >= 8 or (@calm_cycles >= 3 and is_all_clear) { @noisy_cycles == 0 }
 
   @shortfall = short_by
   @cramped_cycles = if short_by > 0 { @cramped_cycles + 1 } else { 0 }
 
-  // A short calm proves nothing, since a pause or a lost report can hide a collision.
   @calm_cycles = if is_noisy { 0 } else { @calm_cycles + 1 }
   if is_noisy { @noisy_cycles += 1 }
 
   // Every newcomer makes noise until it's heard, so a stream of them is no reason to move.
   met_before = @met.size
   for rival in rivals { @met.add(rival.radio) }
-  if @met.size > met_before or @calm_cycles >= wait { @noisy_cycles = 0 }
+  if @met.size > met_before { @noisy_cycles = 0 }
+
+  // One that leaves unheard is followed by calm. Lost reports look calm too, so that has to last
+  // longer if a neighbor hasn't said that its noise has stopped.
+  if @calm_cycles >= (if is_all_clear { least_calm } else { wait }) { @noisy_cycles = 0 }
 }
 
 // A bystander waits longer, so that radios which know that they collided move first. It can't wait

@@ -53,6 +53,21 @@ test "nor for any number of brief visitors, five or more cycles apart" (seed: u3
   expect moves_since(outcomes, 0, 20) == []
 }
 
+// The count of noise after five noisy cycles and then some calm ones.
+fn count_after_calm(cycles: Int, is_all_clear: Bool) -> Int {
+  var anchor = Anchor()
+  for _ in 0..5 { anchor.observe([], true, false, 0) }
+  for _ in 0..cycles { anchor.observe([], false, is_all_clear, 0) }
+  anchor.noisy_cycles
+}
+
+test count_after_calm {
+  2, true  => 5
+  3, true  => 0
+  7, false => 5
+  8, false => 0
+}
+
 // Radios a to d wake into the layout as steady ones, and take up the given places in cycle 22. Each
 // has two free neighbors of its own, so it hears one before its second beacon. The clocks have to
 // be true.
@@ -91,6 +106,13 @@ test "they part even if many reports of the noise are lost" {
   layout = with_places("chain a c b loss=50", [0, 1000, 300_000, 600_000], setup)
   outcomes = outcomes_of(layout, setup)
   expect collisions_since(outcomes, 27) > 0 and collisions_since(outcomes, 100) == 0
+}
+
+test "they part even if lost reports often leave three calm cycles in a row" {
+  setup = Setup { cycles: 450, seed: each(0..10), patience: 100 }
+  layout = with_places("chain a c b loss=80", [0, 1000, 300_000, 600_000], setup)
+  outcomes = outcomes_of(layout, setup)
+  expect collisions_since(outcomes, 27) > 0 and collisions_since(outcomes, 400) == 0
 }
 
 test "two steady pairs part although each drowns out the reports that the other needs" {
