@@ -28,3 +28,11 @@ expect_quick_report() {
 # A gateway that only listens.
 write_star 0 1
 expect_quick_report "2775403925 154205"
+
+# Sensors of every weight.
+write_star 1 "i % 101"
+expect_quick_report "1097991203 154205"
+
+# A few heavy sensors, which press from far away.
+write_star 100 "i % 100 ? 0 : 100"
+expect_quick_report "278613029 154198"
