@@ -227,13 +227,30 @@ fn Sharing.move_between(self, earlier: Spacing, later: Spacing) -> Int {
 // How much later the beacon should be. It aims between the rivals that press it hardest from each
 // side, and goes halfway there, as it would to a midpoint.
 pub fn Sharing.nudge(self, beacon: Phase, rivals: [Turn]) -> Int {
-  spacings = @spacings(beacon, rivals)
-  var aim = -cycle
-  for earlier in spacings {
-    var allowed = cycle
-    for later in spacings { allowed = min(allowed, @move_between(earlier, later)) }
-    aim = max(aim, allowed)
+  var spacings = @spacings(beacon, rivals)
+  spacings.sort_by_int(spacing => spacing.gaps.before)
+  @aim(spacings) / 2
+}
+
+// The greatest move that some earlier rival asks for and every later one allows. It's quick if the
+// nearest earlier rivals come first, since few of the rest then press harder.
+fn Sharing.aim(self, spacings: [Spacing]) -> Int {
+  claim every earlier in spacings {
+    any later in spacings { @move_between(earlier, later) <= result }
   }
 
-  aim / 2
+  claim spacings.is_empty() or any earlier in spacings {
+    every later in spacings { result <= @move_between(earlier, later) }
+  }
+
+  var aim = -cycle, tightest: Size = 0
+  for earlier in spacings {
+    // The later rival that held back the last one usually rules this one out.
+    if @move_between(earlier, spacings[tightest]) <= aim { continue }
+    tightest =
+      spacings.find_min_by(later => @move_between(earlier, later)) else panic("it isn't empty")
+    aim = max(aim, @move_between(earlier, spacings[tightest]))
+  }
+
+  aim
 }
