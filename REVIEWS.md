@@ -1,4 +1,6 @@
 # Reviews
+Bugs 1, 2, 3, 5 and 6 have since been fixed. The owner has accepted the rest, and the questions, as limits
+that README.md gives.
 
 ## 2027-01-08, of 0af2d2f (steady radios)
 Four bugs. Each was seen in the built program. Figures marked † come from an uncommitted caller of the
