@@ -88,10 +88,18 @@ test "--near draws one neighborhood, and still counts everyone's airtime" with s
     (pictures, airtime) = run_command("- --near x", input: layout).stdout.cut_text("Collisions")
     expect pictures.contains("=z=") and not pictures.contains("Q")
     expect airtime == run_command("-", input: layout).stdout.cut_text("Collisions").1
-    expect run_command("trio --near x") == CommandResult {
-      exit_code: 2,
-      stderr: "radios: --near names no radio in the layout (see --help)\n",
-    }
+  })
+}
+
+test "--near is refused if it names no radio" with scenarios {
+  refusal = CommandResult {
+    exit_code: 2,
+    stderr: "radios: --near names no radio in the layout (see --help)\n",
+  }
+
+  with_tool(() => {
+    expect run_command("trio --near x") == refusal
+    expect run_command("- --near c", input: "radio a b\nlink a b\n") == refusal
   })
 }
 
