@@ -30,6 +30,15 @@ test "so do 28 in a star with a camera at 500 ppm, and their beacons stay apart"
   expect data_in(outcomes, 29, 1499) > 5 * data_in(outcomes, 1, 1499)
 }
 
+test "light radios outside a group get room to follow bad clocks too" {
+  layout = layouts.parse("radio cam weight=100\nradio a b c d e\nchain a b cam c d e")
+  outcomes = outcomes_of(layout, Setup { cycles: 600, seed: each(0..5), max_drift: 500 })
+  expect collisions_since(outcomes, 100) == 0
+
+  // Their dues are 0.9%, and the room that good clocks need would leave some of them under 1.4%.
+  for id in 1..=4 { expect data_in(outcomes, id, 599) > 15 * cycle / 1000 }
+}
+
 // A group of up to ten, with clocks that are off by up to 1,000 ppm. The hardest come up most: full
 // groups, long rows of light radios, and clocks at the extremes.
 fn any_group(edit rng: random.Rng) -> Layout {

@@ -45,6 +45,10 @@ pub fn by_weight(
       and made.guard == config.guard
   }
 
+  // In a group or out of one, each ppm beyond 20 adds to the leeway on each side of a beacon.
+  spec per_ppm = if is_steady or any rival in rivals { rival.is_steady } { 40 } else { 12 }
+  claim if result is some(made) { made.leeway >= 500 + per_ppm * (config.worst_drift - 20) }
+
   if rivals.all(rival => rival.weight == weight) { return none }
   var weights = Map.of_pairs([(radio, weight)])
   for rival in rivals {

@@ -38,6 +38,15 @@ pub fn Anchor.observe(
   claim is_noisy or @calm_cycles == old @calm_cycles + 1
   claim if @calm_cycles >= 8 or (@calm_cycles >= 3 and is_all_clear) { @noisy_cycles == 0 }
 
+  // A new rival restarts the count of noise, and other rivals don't keep it from growing.
+  spec has_new_rival = any rival in rivals { not (old @met).has(rival.radio) }
+  claim every id: RadioId {
+    @met.has(id) == ((old @met).has(id) or any rival in rivals { rival.radio == id })
+  }
+
+  claim if has_new_rival { @noisy_cycles == 0 }
+  claim if is_noisy and not has_new_rival { @noisy_cycles == old @noisy_cycles + 1 }
+
   @shortfall = short_by
   @cramped_cycles = if short_by > 0 { @cramped_cycles + 1 } else { 0 }
 

@@ -4,7 +4,7 @@ import ./network { Outcome, Setup }
 import ./samples {
   add_any_weights, any_links, beacon_times, collisions_since, data_in, outcomes_of,
 }
-import ./slots { cycle }
+import ./slots { cycle, no_slot }
 import ./turns { Weight }
 
 // Each move of a radio's beacon from a cycle on, in true time.
@@ -40,6 +40,18 @@ test "nor for a long stream of newcomers that spoil its data" {
   expect moves_since(outcomes, 0, 6).is_empty()
 }
 
+test "a gateway doesn't move for newcomers that speak at once, too often to leave it any calm" {
+  var text = "radio g place=steady drift=0\nradio a\nlink g a\n"
+  for id in 0..8 {
+    text.add("radio s{id} wakes={20 + 3 * id} start=eager\nlink g a s{id}\n")
+  }
+
+  outcomes =
+    outcomes_of(layouts.parse(text), Setup { cycles: 64, seed: each(0..20), max_drift: 20 })
+  expect collisions_since(outcomes, 19) >= 8
+  expect moves_since(outcomes, 0, 6) == []
+}
+
 test "nor for any number of brief visitors, five or more cycles apart" (seed: u32) {
   var rng = random.new(seed), wakes = 20
   var text = "radio g place=steady drift=0\nradio a\nlink g a\n"
@@ -66,6 +78,18 @@ test count_after_calm {
   3, true  => 0
   7, false => 5
   8, false => 0
+}
+
+test "a new rival restarts the count of noise, and one that was met before doesn't" {
+  (first, second) =
+    (Turn { radio: 1, beacon: 0, slot: no_slot }, Turn { radio: 2, beacon: 0, slot: no_slot })
+  var anchor = Anchor()
+  for _ in 0..5 { anchor.observe([first], true, false, 0) }
+  expect anchor.noisy_cycles == 4
+  anchor.observe([second], true, false, 0)
+  expect anchor.noisy_cycles == 0
+  anchor.observe([first, second], true, false, 0)
+  expect anchor.noisy_cycles == 1
 }
 
 // Radios a to d wake into the layout as steady ones, and take up the given places in cycle 22. Each
