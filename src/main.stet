@@ -4,8 +4,8 @@ import io
 import system
 import ./layouts { Layout, Percent }
 import ./network { Cycles, Network, Setup }
-import ./radio { BeaconLength, MaxDrift, Patience }
 import ./report { Style }
+import ./settings { BeaconLength, MaxDrift, Patience }
 import ./slots { Length }
 
 // Simulates radios that spread their turns around a cycle of a million ticks.

@@ -1,9 +1,11 @@
 // Runs a layout's radios against each other in true time, with drift, losses and collisions.
 import random
 import ./air { Air, Kind, Transmission }
+import ./beacons { Beacon }
 import ./clocks { DriftingClock }
 import ./layouts { Change, Layout, Percent, Time, max_cycles, pair }
-import ./radio { Beacon, BeaconLength, Config, MaxDrift, Patience, Radio }
+import ./radio { Radio }
+import ./settings { BeaconLength, Config, MaxDrift, Patience }
 import ./slots { Length, cycle }
 import ./turns { RadioId }
 

@@ -2,10 +2,11 @@
 // keeps every transmission, and searches them all. Keep it apart from network.stet and air.stet,
 // which it checks. It can't lose beacons by chance, so a link must lose all of them or none.
 import ./air { Kind, Transmission }
+import ./beacons { Beacon }
 import ./clocks { DriftingClock }
 import ./layouts { Layout, Miss }
 import ./network { Collision, Outcome }
-import ./radio { Beacon, Radio }
+import ./radio { Radio }
 import ./slots { cycle }
 import ./turns { RadioId, Weight }
 

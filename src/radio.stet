@@ -1,25 +1,16 @@
 // The rules that each radio follows. A radio knows only its own clock and the beacons that it
 // hears, so every time and phase here is on that clock, except inside a Beacon.
 import random
+import ./beacons { Beacon }
+import ./settings { Config }
 import ./shares { Sharing }
-import ./slots {
-  Length, Phase, Slot, are_apart, covers, cycle, distance, is_inside, no_slot, phase_of,
-}
+import ./slots { Phase, Slot, are_apart, covers, cycle, distance, is_inside, no_slot, phase_of }
 import ./stalls { Stall }
 import ./steady { Anchor }
 import ./turns {
   RadioId, Roster, Turn, Weight, default_weight, gaps_around, give_way, is_clear_of,
   keeps_all_it_can,
 }
-
-// A beacon has to be short enough to move around in.
-pub type BeaconLength = Int where 1 <= it <= cycle / 20
-
-// One missed beacon can leave two and a half cycles of silence, so two cycles wouldn't be enough.
-pub type Patience = Int where 3 <= it <= 1000
-
-// The most that a clock may be off by, in parts per million.
-pub type MaxDrift = Int where 0 <= it <= 10_000, "must be from 0 to 10000"
 
 // The farthest that a beacon moves in one cycle.
 const max_move = cycle / 4
@@ -29,28 +20,6 @@ const survey_length = 3 * cycle
 
 // A pause in the data is long enough for every radio in range to send one beacon.
 const pause_length = 3 * cycle / 2
-
-// Every radio in a network has the same one.
-pub data Config {
-  beacon_length: BeaconLength,
-  guard: Length,       // the silence at each end of a slot, which absorbs clock drift
-  patience: Patience,  // the cycles of silence after which a neighbor is forgotten
-  worst_drift: MaxDrift,
-}
-
-// The part of every turn that can't hold data.
-pub fn Config.overhead(self) -> Int { @beacon_length + 2 * @guard }
-
-// The fixed margins around a beacon allow for clocks that are off by 20 ppm, and grow with the
-// rest.
-pub fn Config.excess_drift(self) -> MaxDrift { max(@worst_drift - 20, 0) }
-
-// Its phases count from the moment that the beacon began, which is all that two clocks share.
-pub data Beacon {
-  turn: Turn,
-  overheard: List<Turn>,   // the turns of the sender's neighbors
-  noise: List<Slot> = [],  // the collisions that the sender has heard since its last beacon
-}
 
 // What a radio does from now until the given time, when it has to be asked again.
 pub type Action = listen(until: Int) | send_data(until: Int) | send_beacon(until: Int, Beacon)
@@ -105,30 +74,31 @@ spec fn Radio.may_send_data_at(self, phase: Phase) -> Bool {
 
 // Whether a slot holds all the time that a beacon passes over as it moves from `from`, and a guard
 // beyond where it stops.
-spec fn Config.has_room_to_move(self, slot: Slot, from: Phase, move: Int) -> Bool {
-  (move >= 0 or every time in from + move - @guard..from { covers(slot, time) })
-    and (move <= 0
-      or every time in from..from + move + @beacon_length + @guard { covers(slot, time) })
+spec fn has_room_to_move(config: Config, slot: Slot, from: Phase, move: Int) -> Bool {
+  (move >= 0 or every time in from + move - config.guard..from { covers(slot, time) })
+    and (move <= 0 or every time in from..from + move + config.beacon_length + config.guard {
+      covers(slot, time)
+    })
 }
 
-spec fn Config.may_move(self, own: Slot, neighbor: Neighbor, from: Phase, move: Int) -> Bool {
-  @has_room_to_move(own, from, move)
-    and @has_room_to_move(neighbor.granted else no_slot, from, move)
+spec fn may_move(config: Config, own: Slot, neighbor: Neighbor, from: Phase, move: Int) -> Bool {
+  has_room_to_move(config, own, from, move)
+    and has_room_to_move(config, neighbor.granted else no_slot, from, move)
 }
 
 spec fn Radio.is_calm(self) -> Bool { not @has_collided and @noise.is_empty() }
 
 // Whether two beacons have room between them for two guards and 0.4% of the cycle, and for
 // any drift beyond 20 ppm.
-spec fn Config.are_far_apart(self, a: Phase, b: Phase) -> Bool {
-  room = @beacon_length + 2 * @guard + 4000 + 24 * max(@worst_drift - 20, 0)
+spec fn are_far_apart(config: Config, a: Phase, b: Phase) -> Bool {
+  room = config.beacon_length + 2 * config.guard + 4000 + 24 * max(config.worst_drift - 20, 0)
   room <= distance(a, b) <= cycle - room
 }
 
 spec fn Radio.has_room_at(self, beacon: Phase) -> Bool {
   every _, neighbor in @neighbors {
-    @config.are_far_apart(beacon, neighbor.turn.beacon)
-      and every turn in neighbor.overheard { @config.are_far_apart(beacon, turn.beacon) }
+    are_far_apart(@config, beacon, neighbor.turn.beacon)
+      and every turn in neighbor.overheard { are_far_apart(@config, beacon, turn.beacon) }
   }
 }
 
@@ -362,7 +332,7 @@ pub fn Radio.act(edit self, now: Int) -> Action {
   claim if result is :send_beacon(_, _) and not old @has_collided {
     move = @next_beacon - now - cycle
     @ends_stall(move) or every id, known in old @neighbors {
-      if @neighbors.has(id) { @config.may_move(old @slot, known, phase_of(now), move) }
+      if @neighbors.has(id) { may_move(@config, old @slot, known, phase_of(now), move) }
     }
   }
 
@@ -556,7 +526,7 @@ fn Radio.plan_next_turn(edit self, now: Int) {
     <= (if (old self).has_room_at(phase_of(now)) { 0 } else { old @stall.cycles + 1 })
   claim if not old @has_collided and not @ends_stall(@next_beacon - now - cycle) {
     every _, known in old @neighbors {
-      @config.may_move(old @slot, known, phase_of(now), @next_beacon - now - cycle)
+      may_move(@config, old @slot, known, phase_of(now), @next_beacon - now - cycle)
     }
   }
 
@@ -630,7 +600,7 @@ fn Radio.allowed_moves(self, beacon: Phase, rivals: [Turn]) -> (Int, Int) {
 fn Radio.choose_move(edit self, beacon: Phase, rivals: [Turn], sharing: Sharing?) -> Int {
   claim -max_move <= result <= max_move
   claim if not rivals.is_empty() and not @has_collided and not @ends_stall(result) {
-    every _, known in @neighbors { @config.may_move(@slot, known, beacon, result) }
+    every _, known in @neighbors { may_move(@config, @slot, known, beacon, result) }
   }
 
   claim if @anchor is none and @is_calm() and gaps_around(@id, beacon, rivals) is some(around) {

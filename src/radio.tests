@@ -1,3 +1,6 @@
+import ./settings { Patience }
+import ./slots { Length }
+
 const config = Config { beacon_length: 2000, guard: 500, patience: 3, worst_drift: 0 }
 
 // Radio 0, whose survey is over and whose first beacon is due at time 0.

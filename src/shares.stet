@@ -1,7 +1,7 @@
 // Where a radio's beacon and slot belong when it knows of a weight that differs from its own. While
 // it doesn't, it follows the midpoint rule in turns.stet.
 import splitmix
-import ./radio { Config }
+import ./settings { Config }
 import ./slots { Length, Phase, Reach, Slot, covers, cycle }
 import ./turns { Gaps, RadioId, Roster, Turn, Weight, time_until }
 

@@ -1,8 +1,8 @@
 import random
 import ./layouts { Change, Layout, Link, Miss }
 import ./network { Network, Outcome, Setup }
-import ./radio { MaxDrift }
 import ./samples { any_links, any_weight, collisions_since, data_in, every_miss, outcomes_of }
+import ./settings { MaxDrift }
 import ./slots { no_slot }
 
 // The command's default settings.

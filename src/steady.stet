@@ -1,7 +1,7 @@
 // When a steady radio has to leave its place. Free radios usually clear up any trouble by moving,
 // so it waits for them. But they can't part two steady beacons, or keep them from drifting
 // together.
-import ./radio { Config }
+import ./settings { Config }
 import ./shares { Sharing }
 import ./turns { Gaps, RadioId, Turn }
 
