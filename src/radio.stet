@@ -2,6 +2,10 @@
 // hears, so every time and phase here is on that clock, except inside a Beacon.
 import random
 import ./beacons { Beacon }
+import ./neighbors {
+  Neighbor, Neighbors, forget_silent, granted_by_all, is_known_to_all, limit_grants,
+  rivals_known_from,
+}
 import ./settings { Config }
 import ./shares { Sharing }
 import ./slots { Phase, Slot, are_apart, covers, cycle, distance, is_inside, no_slot, phase_of }
@@ -24,16 +28,6 @@ const pause_length = 3 * cycle / 2
 // What a radio does from now until the given time, when it has to be asked again.
 pub type Action = listen(until: Int) | send_data(until: Int) | send_beacon(until: Int, Beacon)
 
-// What a neighbor's latest beacon said.
-data Neighbor {
-  heard_at: Int,
-  turn: Turn,
-  overheard: List<Turn>,  // without our own turn
-  // The part of our slot that it reported back, or none if it hasn't heard of us.
-  granted: Slot?,
-  had_noise: Bool,
-}
-
 spec fn respects(slot: Slot, neighbor: Neighbor) -> Bool {
   are_apart(slot, neighbor.turn.slot) and is_clear_of(slot, neighbor.overheard)
 }
@@ -51,7 +45,7 @@ pub type Radio {
   roster: Roster = 0,
   anchor: Anchor? = none,  // A free radio has none.
   stall: Stall = Stall(),
-  neighbors: Map<RadioId, Neighbor> = Map(),
+  neighbors: Neighbors = Map(),
   last_beacon: Slot = no_slot,  // with a margin at each end
   noise: List<Slot> = [],       // since the last beacon
   has_collided: Bool = false,   // There was noise, here or at a neighbor, at the last beacon.
@@ -198,23 +192,19 @@ pub fn Radio.hear(edit self, beacon: Beacon, began_at: Int) {
     @slot == old @slot
   }
 
-  origin = phase_of(began_at)
-  turn = beacon.turn.shifted(origin)
-  overheard =
-    beacon.overheard.filter(other => other.radio != @id).map(other => other.shifted(origin))
+  latest = Neighbor.from_beacon(beacon, began_at, @id)
   keep = phase_of(@next_beacon)
-  @slot = give_way(@slot.without(turn.slot, keep), keep, overheard)
+  @slot = give_way(@slot.without(latest.turn.slot, keep), keep, latest.overheard)
   prove is_inside(@slot, old @slot)  // So it's still clear of what the other neighbors said.
   prove every _, neighbor in @neighbors { respects(@slot, neighbor) }
-  granted = beacon.overheard.first_where(other => other.radio == @id)?.slot.shifted(origin)
-  had_noise = not beacon.noise.is_empty()
-  @neighbors[turn.radio] = Neighbor { heard_at: began_at, turn, overheard, granted, had_noise }
 
   // A collision means that someone is unknown to someone else, and data may be drowning them out.
-  if had_noise { @paused_until = began_at + pause_length }
-  if beacon.noise.any(noise => noise.shifted(origin).overlaps(@last_beacon)) {
+  if latest.had_noise { @paused_until = began_at + pause_length }
+  if beacon.noise.any(noise => noise.shifted(phase_of(began_at)).overlaps(@last_beacon)) {
     @has_collided = true
   }
+
+  @neighbors[beacon.turn.radio] = latest
 }
 
 // Takes in a transmission that couldn't be read. The next beacon will report it.
@@ -367,20 +357,12 @@ pub fn Radio.act(edit self, now: Int) -> Action {
     return :listen(@next_beacon)
   }
 
-  @neighbors.retain((_, neighbor) => now - neighbor.heard_at <= @config.patience * cycle)
+  forget_silent(edit @neighbors, now, @config.patience)
   @weight = @next_weight
   @plan_next_turn(now)
   beacon = @beacon(now)
   @start_listening_for_noise(now)
   :send_beacon(now + @config.beacon_length, beacon)
-}
-
-// A neighbor that has heard of this radio uses only time that the radio has reported back. Any
-// other may be using time that it claimed in a beacon which the radio missed.
-fn Radio.is_known_to_neighbors(self) -> Bool {
-  claim result == every _, neighbor in @neighbors { neighbor.granted is not none }
-
-  @neighbors.all((_, neighbor) => neighbor.granted is not none)
 }
 
 // The part of the slot that every neighbor has reported back. Two hidden rivals may claim the same
@@ -390,12 +372,7 @@ pub fn Radio.confirmed_slot(self) -> Slot {
   claim is_inside(result, @slot)
   claim every _, neighbor in @neighbors { is_inside(result, neighbor.granted else no_slot) }
 
-  var slot = @slot
-  for _, neighbor in @neighbors {
-    slot = slot.within(neighbor.granted else no_slot, phase_of(@next_beacon))
-  }
-
-  slot
+  granted_by_all(@neighbors, @slot, phase_of(@next_beacon))
 }
 
 fn Radio.act_between_beacons(self, now: Int) -> Action {
@@ -419,26 +396,6 @@ fn Radio.act_between_beacons(self, now: Int) -> Action {
   :send_data(until)
 }
 
-// One rival may be here several times, from reports of different ages. They all count, since any of
-// them could be the true one.
-fn Radio.rivals(self) -> List<Turn> {
-  claim every _, neighbor in @neighbors {
-    result.has(neighbor.turn) and every turn in neighbor.overheard { result.has(turn) }
-  }
-
-  claim every turn in result {
-    any _, neighbor in @neighbors { turn == neighbor.turn or neighbor.overheard.has(turn) }
-  }
-
-  var rivals = List<Turn>()
-  for _, neighbor in @neighbors {
-    rivals.push(neighbor.turn)
-    rivals.extend(neighbor.overheard)
-  }
-
-  rivals
-}
-
 // This is none while every weight that the radio knows of is the same as its own.
 fn Radio.sharing(self, rivals: [Turn]) -> Sharing? {
   shares.by_weight(@id, @weight, @anchor is not none, @config, rivals)
@@ -447,7 +404,7 @@ fn Radio.sharing(self, rivals: [Turn]) -> Sharing? {
 // One nudge from a random phase lands in the middle half of a gap, and most likely of a wide one.
 fn Radio.choose_first_beacon(edit self, now: Int) {
   guess = @rng.below(cycle)
-  nudge = gaps_around(@id, guess, @rivals())?.nudge() else 0
+  nudge = gaps_around(@id, guess, rivals_known_from(@neighbors))?.nudge() else 0
   @next_beacon = now + 1 + phase_of(guess + nudge - now - 1)
   @has_place = true
 }
@@ -464,19 +421,19 @@ fn Radio.plan_next_turn(edit self, now: Int) {
       and is_inside(kept.granted else no_slot, @slot)
   }
 
-  claim if @neighbors.is_empty() or not (old self).is_known_to_neighbors() {
+  claim if @neighbors.is_empty() or not is_known_to_all(old @neighbors) {
     is_inside(@slot, old @slot)
   }
 
   // After its survey, a radio with a rival claims all of its fair slot that it can, and no more.
   // Until its neighbors have all heard of it, that's only the part that it already has.
-  spec known_rivals = (old self).rivals()
+  spec known_rivals = rivals_known_from(old @neighbors)
   spec known_sharing = (old self).sharing(known_rivals)
   claim if now >= @survey_ends
       and gaps_around(@id, phase_of(@next_beacon), known_rivals) is some(gaps) {
     share = known_sharing?.fair_slot(phase_of(@next_beacon), known_rivals)
       else gaps.fair_slot(phase_of(@next_beacon), @config.beacon_length)
-    allowed = if (old self).is_known_to_neighbors() {
+    allowed = if is_known_to_all(old @neighbors) {
       share
     } else {
       share.within(old @slot, phase_of(@next_beacon))
@@ -530,7 +487,7 @@ fn Radio.plan_next_turn(edit self, now: Int) {
     }
   }
 
-  rivals = @rivals()
+  rivals = rivals_known_from(@neighbors)
   sharing = @sharing(rivals)
   @roster = sharing?.roster else 0
   is_noisy = @is_noisy()
@@ -550,13 +507,11 @@ fn Radio.plan_next_turn(edit self, now: Int) {
   fair = sharing?.fair_slot(beacon, rivals)
     else gaps_around(@id, beacon, rivals)?.fair_slot(beacon, @config.beacon_length)
     else no_slot
-  wanted = if @is_known_to_neighbors() { fair } else { fair.within(@slot, beacon) }
+  wanted = if is_known_to_all(@neighbors) { fair } else { fair.within(@slot, beacon) }
   @slot = if now < @survey_ends { no_slot } else { give_way(wanted, beacon, rivals) }
   prove is_clear_of(@slot, rivals)  // And `rivals` has every turn that the radio knows of.
   prove every _, neighbor in @neighbors { respects(@slot, neighbor) }
-
-  // Time that's given up now may go to a rival, so having it back takes a new report.
-  for _, edit neighbor in @neighbors { neighbor.granted = neighbor.granted?.within(@slot, beacon) }
+  limit_grants(edit @neighbors, @slot, beacon)
 }
 
 fn Radio.is_noisy(self) -> Bool { @has_collided or not @noise.is_empty() }
@@ -568,7 +523,7 @@ fn Radio.can_move(self, beacon: Phase) -> Bool {
 
 // Noise and silent neighbors also hold a beacon still, but they pass by themselves.
 fn Radio.next_stall(self, now: Int, rivals: [Turn]) -> Stall {
-  if @can_move(phase_of(now)) or @is_noisy() or not @is_known_to_neighbors() { return Stall() }
+  if @can_move(phase_of(now)) or @is_noisy() or not is_known_to_all(@neighbors) { return Stall() }
   if @neighbors.any((_, neighbor) => now - neighbor.heard_at > survey_length) { return Stall() }
   gaps = gaps_around(@id, phase_of(now), rivals) else return Stall()
   gap = min(gaps.before, gaps.after)
