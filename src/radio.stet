@@ -82,8 +82,10 @@ spec fn may_move(config: Config, own: Slot, neighbor: Neighbor, from: Phase, mov
 
 spec fn Radio.is_calm(self) -> Bool { not @has_collided and @noise.is_empty() }
 
-// Whether two beacons have room between them for two guards and 0.4% of the cycle, and for
-// any drift beyond 20 ppm.
+// Whether two beacons are farther apart than any `room.least_gap`. The numbers are the claims' own,
+// so that a slip in room.stet can't change both. That gap has at most 3750 ticks for data, which
+// 4000 rounds up. The 24 is its most for each ppm beyond 20: 8 ticks for a rival to move in, and 16
+// for two steady beacons to close in for eight cycles.
 spec fn are_far_apart(config: Config, a: Phase, b: Phase) -> Bool {
   room = config.beacon_length + 2 * config.guard + 4000 + 24 * max(config.worst_drift - 20, 0)
   room <= distance(a, b) <= cycle - room
@@ -452,7 +454,8 @@ fn Radio.plan_next_turn(edit self, now: Int) {
   }
 
   // A steady one's moves only away from the nearest rival, and only until the gap between them has
-  // room for two guards, three quarters of the least share and any drift beyond 20 ppm.
+  // room for two guards, three quarters of a group's two leeways and any drift beyond 20 ppm. The
+  // 24 is as in `are_far_apart`.
   claim if @anchor is not none
       and (old self).is_calm()
       and gaps_around(@id, phase_of(now), known_rivals) is some(gaps) {

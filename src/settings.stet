@@ -19,7 +19,3 @@ pub data Config {
 
 // The part of every turn that can't hold data.
 pub fn Config.overhead(self) -> Int { @beacon_length + 2 * @guard }
-
-// The fixed margins around a beacon allow for clocks that are off by 20 ppm, and grow with the
-// rest.
-pub fn Config.excess_drift(self) -> MaxDrift { max(@worst_drift - 20, 0) }

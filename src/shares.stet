@@ -1,18 +1,10 @@
 // Where a radio's beacon and slot belong when it knows of a weight that differs from its own. While
 // it doesn't, it follows the midpoint rule in turns.stet.
 import splitmix
+import ./room { Leeway }
 import ./settings { Config }
 import ./slots { Length, Phase, Reach, Slot, covers, cycle }
 import ./turns { Gaps, RadioId, Roster, Turn, Weight, time_until }
-
-// A beacon moves only inside its own slot, so even a radio of weight 0 needs leeway on each side of
-// it, or it would stand in the others' way.
-const moving_leeway = cycle / 400
-
-// In a group, spare time gives a beacon room to move, so it needs only enough to follow drift.
-const least_leeway = cycle / 2000
-
-type Leeway = Int where least_leeway <= it <= cycle / 2
 
 // Radios that are all within two hops of each other, and of no others. Each can work out every
 // share.
@@ -25,8 +17,8 @@ pub type Sharing {
   beacon_length: Length,
   guard: Length,
   pub readonly roster: Roster,
-  leeway: Leeway = moving_leeway,
-  group: Group? = none,
+  leeway: Leeway,
+  group: Group?,
 }
 
 // This is none if all the weights are equal.
@@ -50,46 +42,42 @@ pub fn by_weight(
   claim if result is some(made) { made.leeway >= 500 + per_ppm * (config.worst_drift - 20) }
 
   if rivals.all(rival => rival.weight == weight) { return none }
+  weights = weights_of(radio, weight, rivals)
+  roster = roster_of(weights.keys())
+  is_group = rivals.all(rival => rival.roster == roster)
+  is_any_steady = is_steady or rivals.any(rival => rival.is_steady)
+  leeway = room.leeway(config, is_group, is_any_steady)
+  group = if is_group { Group(config, weights.values(), leeway) } else { none }
+  Sharing {
+    radio,
+    weight,
+    beacon_length: config.beacon_length,
+    guard: config.guard,
+    roster,
+    leeway,
+    group,
+  }
+}
+
+// Those of a radio and each of its rivals. Where reports of a rival differ, the heaviest counts.
+fn weights_of(radio: RadioId, weight: Weight, rivals: [Turn]) -> Map<RadioId, Weight> {
   var weights = Map.of_pairs([(radio, weight)])
   for rival in rivals {
     edit known = weights.get_or_insert(rival.radio, 0)
     known = max(known, rival.weight)
   }
 
-  roster = roster_of(weights.keys())
-  Config { beacon_length, guard, .. } = config
-  for_drift = drift_leeway(config, is_steady or rivals.any(rival => rival.is_steady))
-  sharing = Sharing {
-    radio,
-    weight,
-    beacon_length,
-    guard,
-    roster,
-    leeway: max(moving_leeway, for_drift),
+  weights
+}
+
+// A radio of weight 0 leaves its leeway idle, so that isn't time for data.
+fn Group.new(config: Config, weights: [Weight], leeway: Leeway) -> Group {
+  idle_time = 2 * leeway * weights.count(weight => weight == 0)
+  Group {
+    data_time: max(cycle - weights.size * config.overhead() - idle_time, 0),
+    total_weight: weights.sum(weight => Int(weight)),
   }
-
-  if rivals.any(rival => rival.roster != roster) { return sharing }
-
-  leeway = max(group_leeway(guard), for_drift)
-  idle_time = 2 * leeway * weights.count((_, each) => each == 0)
-  data_time = max(cycle - weights.size * (beacon_length + 2 * guard) - idle_time, 0)
-  total_weight = weights.values().sum(each => Int(each))
-  Sharing { ..sharing, leeway, group: Group { data_time, total_weight } }
 }
-
-// A beacon keeps up with other clocks only by being nudged, which takes a wider gap on one side
-// than on the other. Those differences add up along a row of light radios, and the narrowest gap
-// still needs room for data and for moving. Free radios meet each other halfway, but a steady one
-// leaves all the following to the others. Both factors were found by trial, for a row of nine.
-fn drift_leeway(config: Config, is_any_steady: Bool) -> Leeway {
-  least_leeway + config.excess_drift() * if is_any_steady { 40 } else { 12 }
-}
-
-// The guard grows with drift.
-fn group_leeway(guard: Length) -> Leeway { (guard / 2).clamp(least_leeway, moving_leeway) }
-
-// The time for data that a group leaves its lightest radio, however good the clocks are.
-pub fn least_share(guard: Length) -> Length { 2 * group_leeway(guard) }
 
 pub fn Sharing.is_group(self) -> Bool { @group is not none }
 

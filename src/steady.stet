@@ -1,6 +1,7 @@
 // When a steady radio has to leave its place. Free radios usually clear up any trouble by moving,
 // so it waits for them. But they can't part two steady beacons, or keep them from drifting
 // together.
+import ./room
 import ./settings { Config }
 import ./shares { Sharing }
 import ./turns { Gaps, RadioId, Turn }
@@ -71,21 +72,16 @@ pub fn Anchor.yields_to_noise(self, has_collided: Bool) -> Bool {
 
 // The move that makes up a lasting shortfall, without making the other gap the smaller one.
 pub fn Anchor.step_aside(self, gaps: Gaps) -> Int {
-  if @cramped_cycles > wait { gaps.nudge().clamp(-@shortfall, @shortfall) } else { 0 }
+  if @cramped_cycles > room.cramped_patience {
+    gaps.nudge().clamp(-@shortfall, @shortfall)
+  } else {
+    0
+  }
 }
 
 // How much too near the nearest rival is, given the gaps on each side of the beacon.
 pub fn shortfall(gaps: Gaps, config: Config, rivals: [Turn], sharing: Sharing?) -> Size {
-  // Light radios rest with the least share between their beacons, so a cramped gap has less. Drift
-  // presses them closer to a group's only steady radio, but seldom does harm, since nothing presses
-  // from the other side. So that one holds on until the last moment.
+  is_group = sharing?.is_group() else false
   has_steady_rival = rivals.any(rival => rival.is_steady)
-  is_only_one = (sharing?.is_group() else false) and not has_steady_rival
-  share = shares.least_share(config.guard)
-  data_time = if is_only_one { share / 10 } else { 3 * share / 4 }
-
-  // The rival also needs room to move in, after drift has shifted the reports of its slot. Between
-  // steady radios, that has to outlast the wait, while the gap closes at twice the drift.
-  for_drift = config.excess_drift() * (8 + if has_steady_rival { 2 * wait } else { 0 })
-  max(config.overhead() + data_time + for_drift - min(gaps.before, gaps.after), 0)
+  max(room.least_gap(config, is_group, has_steady_rival) - min(gaps.before, gaps.after), 0)
 }
