@@ -15,6 +15,7 @@ import ./turns {
   RadioId, Roster, Turn, Weight, default_weight, gaps_around, give_way, is_clear_of,
   keeps_all_it_can,
 }
+import ./views { Noise, View }
 
 // The farthest that a beacon moves in one cycle.
 const max_move = cycle / 4
@@ -481,7 +482,12 @@ fn Radio.plan_next_turn(edit self, now: Int) {
       or anchor.cramped_cycles > 8
   }
 
-  claim if (old self).can_move(phase_of(now)) { @stall.cycles == 0 }
+  // A beacon that has over a guard of confirmed time on either side isn't stalled.
+  spec confirmed = (old self).confirmed_slot().reach(phase_of(now))
+  claim if max(confirmed.before, confirmed.after - @config.beacon_length) > @config.guard {
+    @stall.cycles == 0
+  }
+
   claim @stall.cycles
     <= (if (old self).has_room_at(phase_of(now)) { 0 } else { old @stall.cycles + 1 })
   claim if not old @has_collided and not @ends_stall(@next_beacon - now - cycle) {
@@ -490,19 +496,15 @@ fn Radio.plan_next_turn(edit self, now: Int) {
     }
   }
 
-  rivals = rivals_known_from(@neighbors)
-  sharing = @sharing(rivals)
+  view = @view(now)
+  View { rivals, sharing, .. } = view
   @roster = sharing?.roster else 0
-  is_noisy = @is_noisy()
   if edit @anchor is some(anchor) {
-    shortfall = gaps_around(@id, phase_of(now), rivals)
-      .map(gaps => steady.shortfall(gaps, @config, rivals, sharing))
-    is_all_clear = not @neighbors.any((_, neighbor) => neighbor.had_noise)
-    anchor.observe(rivals, is_noisy, is_all_clear, shortfall else 0)
+    anchor.observe(rivals, view.noise.is_own(), view.noise is :all_clear, steady.shortfall(view))
   }
 
-  @stall = @next_stall(now, rivals)
-  move = @choose_move(phase_of(now), rivals, sharing)
+  @stall.observe(view, @neighbors, now)
+  move = @choose_move(view)
   @next_beacon = now + cycle + move
   beacon = phase_of(@next_beacon)
 
@@ -517,77 +519,79 @@ fn Radio.plan_next_turn(edit self, now: Int) {
   limit_grants(edit @neighbors, @slot, beacon)
 }
 
-fn Radio.is_noisy(self) -> Bool { @has_collided or not @noise.is_empty() }
-
-fn Radio.can_move(self, beacon: Phase) -> Bool {
-  room = @confirmed_slot().reach(beacon)
-  max(room.before, room.after - @config.beacon_length) > @config.guard
-}
-
-// Noise and silent neighbors also hold a beacon still, but they pass by themselves.
-fn Radio.next_stall(self, now: Int, rivals: [Turn]) -> Stall {
-  if @can_move(phase_of(now)) or @is_noisy() or not is_known_to_all(@neighbors) { return Stall() }
-  if @neighbors.any((_, neighbor) => now - neighbor.heard_at > survey_length) { return Stall() }
-  gaps = gaps_around(@id, phase_of(now), rivals) else return Stall()
-  gap = min(gaps.before, gaps.after)
-  if gap < @config.overhead() { @stall.extended(gap) } else { Stall() }
-}
-
-// Whether beacons and guards fill over half of the cycle. A long stall may then be just a wait for
-// the crowd to spread out.
-fn Radio.is_crowded(self, rivals: [Turn]) -> Bool {
-  radios = Set.of(rivals.map(rival => rival.radio)).size + 1
-  radios * @config.overhead() > cycle / 2
-}
-
-// The beacon stays inside the confirmed slot, so that moving it can't cause a collision. To end a
-// stall it may use its guard, where no rival sends data.
-fn Radio.allowed_moves(self, beacon: Phase, rivals: [Turn]) -> (Int, Int) {
-  if @stall.has_lasted() and not @is_crowded(rivals) {
-    step = min(@config.guard, max_move)
-    return (-step, step)
+fn Radio.view(self, now: Int) -> View {
+  beacon = phase_of(now)
+  rivals = rivals_known_from(@neighbors)
+  View {
+    radio: @id,
+    config: @config,
+    beacon,
+    confirmed: @confirmed_slot().reach(beacon),
+    gaps: gaps_around(@id, beacon, rivals),
+    sharing: @sharing(rivals),
+    rivals,
+    noise: @worst_noise(),
   }
+}
 
-  room = @confirmed_slot().reach(beacon)
-  earliest = -(room.before - @config.guard).clamp(0, max_move)
-  latest = (room.after - @config.guard - @config.beacon_length).clamp(0, max_move)
-  (earliest, latest)
+fn Radio.worst_noise(self) -> Noise {
+  if @has_collided { return :collided }
+  if not @noise.is_empty() { return :heard }
+  if @neighbors.any((_, neighbor) => neighbor.had_noise) { :reported } else { :all_clear }
+}
+
+// The beacon stays inside the confirmed slot, so that moving it can't cause a collision, unless
+// it's ending a stall.
+fn Radio.allowed_moves(self, view: View) -> (Int, Int) {
+  if @stall.escape_step(view) is some(step) { return (-min(step, max_move), min(step, max_move)) }
+  play = view.free_play()
+  (-min(play.before, max_move), min(play.after, max_move))
 }
 
 // How much later than a cycle from now the next beacon should be.
-fn Radio.choose_move(edit self, beacon: Phase, rivals: [Turn], sharing: Sharing?) -> Int {
+fn Radio.choose_move(edit self, view: View) -> Int {
   claim -max_move <= result <= max_move
-  claim if not rivals.is_empty() and not @has_collided and not @ends_stall(result) {
-    every _, known in @neighbors { may_move(@config, @slot, known, beacon, result) }
+
+  // It stays a guard inside its confirmed slot, unless it's alone, has collided or ends a stall.
+  spec guard = view.config.guard
+  claim if view.gaps is not none
+      and view.noise is not :collided
+      and not (@stall.cycles >= 100 and result.abs() <= guard) {
+    (result >= 0 or guard - result <= view.confirmed.before)
+      and (result <= 0 or result + view.config.beacon_length + guard <= view.confirmed.after)
   }
 
-  claim if @anchor is none and @is_calm() and gaps_around(@id, beacon, rivals) is some(around) {
-    wanted = sharing?.nudge(beacon, rivals) else around.nudge()
+  claim if @anchor is none and view.noise is :reported | :all_clear and view.gaps is some(around) {
+    wanted = view.sharing?.nudge(view.beacon, view.rivals) else around.nudge()
     min(wanted, 0) <= result <= max(wanted, 0)
   }
 
   claim if @anchor is some(anchor)
-      and not anchor.yields_to_noise(@has_collided)
-      and gaps_around(@id, beacon, rivals) is some(around) {
+      and not anchor.yields_to_noise(view.noise is :collided)
+      and view.gaps is some(around) {
     min(anchor.step_aside(around), 0) <= result <= max(anchor.step_aside(around), 0)
   }
 
-  // A radio that hears nobody may be in lockstep with everybody.
-  gaps = gaps_around(@id, beacon, rivals) else return @choose_jump(beacon, rivals)
+  View { beacon, rivals, sharing, .. } = view
 
-  (earliest, latest) = @allowed_moves(beacon, rivals)
-  if @anchor is some(anchor) and not anchor.yields_to_noise(@has_collided) {
+  // A radio that hears nobody may be in lockstep with everybody.
+  gaps = view.gaps else return @choose_jump(beacon, rivals)
+
+  (earliest, latest) = @allowed_moves(view)
+  if @anchor is some(anchor) and not anchor.yields_to_noise(view.noise is :collided) {
     return anchor.step_aside(gaps).clamp(earliest, latest)
   }
 
   // A cramped slot would hold colliding beacons together. Only they may jump out: if bystanders did
   // too, a crowd would make new collisions faster than it mended them.
-  spread = 2 * @config.beacon_length
-  if @has_collided and latest - earliest < 2 * spread { return @choose_jump(beacon, rivals) }
+  spread = 2 * view.config.beacon_length
+  if view.noise is :collided and latest - earliest < 2 * spread {
+    return @choose_jump(beacon, rivals)
+  }
 
   // Beacons that are on top of each other see the same midpoint, so only chance can part them. Any
   // noise is a reason to try, since the neighbors who could say so may be colliding too.
-  jitter = if @is_noisy() { @rng.between(-spread, spread) } else { 0 }
+  jitter = if view.noise.is_own() { @rng.between(-spread, spread) } else { 0 }
   if @anchor is not none { return jitter.clamp(earliest, latest) }
   weighted = sharing else return (gaps.nudge() + jitter).clamp(earliest, latest)
 

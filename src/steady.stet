@@ -2,9 +2,8 @@
 // so it waits for them. But they can't part two steady beacons, or keep them from drifting
 // together.
 import ./room
-import ./settings { Config }
-import ./shares { Sharing }
 import ./turns { Gaps, RadioId, Turn }
+import ./views { View }
 
 // The cycles for which a steady radio puts up with trouble of its own.
 const wait = 8
@@ -79,9 +78,10 @@ pub fn Anchor.step_aside(self, gaps: Gaps) -> Int {
   }
 }
 
-// How much too near the nearest rival is, given the gaps on each side of the beacon.
-pub fn shortfall(gaps: Gaps, config: Config, rivals: [Turn], sharing: Sharing?) -> Size {
-  is_group = sharing?.is_group() else false
-  has_steady_rival = rivals.any(rival => rival.is_steady)
-  max(room.least_gap(config, is_group, has_steady_rival) - min(gaps.before, gaps.after), 0)
+// How much too near the nearest rival is.
+pub fn shortfall(view: View) -> Size {
+  gaps = view.gaps else return 0
+  is_group = view.sharing?.is_group() else false
+  has_steady_rival = view.rivals.any(rival => rival.is_steady)
+  max(room.least_gap(view.config, is_group, has_steady_rival) - gaps.smaller(), 0)
 }

@@ -38,6 +38,8 @@ pub fn Turn.shifted(self, ticks: Phase) -> Turn {
 // The time back to the beacon just before a radio's own, and on to the one just after it.
 pub data Gaps { before: Length, after: Length }
 
+pub fn Gaps.smaller(self) -> Length { min(@before, @after) }
+
 // If two beacons tie, the lower id counts as first, so that both radios agree on their order.
 pub fn time_until(rival: Turn, radio: RadioId, beacon: Phase) -> Length {
   if rival.beacon == beacon and rival.radio < radio {
