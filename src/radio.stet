@@ -499,9 +499,7 @@ fn Radio.plan_next_turn(edit self, now: Int) {
   view = @view(now)
   View { rivals, sharing, .. } = view
   @roster = sharing?.roster else 0
-  if edit @anchor is some(anchor) {
-    anchor.observe(rivals, view.noise.is_own(), view.noise is :all_clear, steady.shortfall(view))
-  }
+  if edit @anchor is some(anchor) { anchor.observe(rivals, view.noise, steady.shortfall(view)) }
 
   @stall.observe(view, @neighbors, now)
   move = @choose_move(view)
@@ -567,7 +565,7 @@ fn Radio.choose_move(edit self, view: View) -> Int {
   }
 
   claim if @anchor is some(anchor)
-      and not anchor.yields_to_noise(view.noise is :collided)
+      and not anchor.yields_to(view.noise)
       and view.gaps is some(around) {
     min(anchor.step_aside(around), 0) <= result <= max(anchor.step_aside(around), 0)
   }
@@ -578,7 +576,7 @@ fn Radio.choose_move(edit self, view: View) -> Int {
   gaps = view.gaps else return @choose_jump(beacon, rivals)
 
   (earliest, latest) = @allowed_moves(view)
-  if @anchor is some(anchor) and not anchor.yields_to_noise(view.noise is :collided) {
+  if @anchor is some(anchor) and not anchor.yields_to(view.noise) {
     return anchor.step_aside(gaps).clamp(earliest, latest)
   }
 

@@ -36,7 +36,7 @@ test "nor for a long stream of newcomers that spoil its data" {
   }
 
   outcomes = outcomes_of(layouts.parse(text), Setup { cycles: 180, max_drift: 20 })
-  expect collisions_since(outcomes, 20) > wait
+  expect collisions_since(outcomes, 20) > 8
   expect moves_since(outcomes, 0, 6).is_empty()
 }
 
@@ -66,29 +66,46 @@ test "nor for any number of brief visitors, five or more cycles apart" (seed: u3
 }
 
 // The count of noise after five noisy cycles and then some calm ones.
-fn count_after_calm(cycles: Int, is_all_clear: Bool) -> Int {
+fn count_after_calm(cycles: Int, calm: Noise) -> Int {
   var anchor = Anchor()
-  for _ in 0..5 { anchor.observe([], true, false, 0) }
-  for _ in 0..cycles { anchor.observe([], false, is_all_clear, 0) }
+  for _ in 0..5 { anchor.observe([], :heard, 0) }
+  for _ in 0..cycles { anchor.observe([], calm, 0) }
   anchor.noisy_cycles
 }
 
 test count_after_calm {
-  2, true  => 5
-  3, true  => 0
-  7, false => 5
-  8, false => 0
+  2, :all_clear => 5
+  3, :all_clear => 0
+  7, :reported  => 5
+  8, :reported  => 0
+}
+
+// Whether a radio that has heard noise in this many cycles in a row moves for the latest noise.
+fn yields_after(cycles: Int, latest: Noise) -> Bool {
+  var anchor = Anchor()
+  for _ in 0..cycles { anchor.observe([], :heard, 0) }
+  anchor.observe([], latest, 0)
+  anchor.yields_to(latest)
+}
+
+test yields_after {
+  7, :collided   => false
+  8, :collided   => true
+  23, :heard     => false
+  24, :heard     => true
+  99, :reported  => false
+  99, :all_clear => false
 }
 
 test "a new rival restarts the count of noise, and one that was met before doesn't" {
   (first, second) =
     (Turn { radio: 1, beacon: 0, slot: no_slot }, Turn { radio: 2, beacon: 0, slot: no_slot })
   var anchor = Anchor()
-  for _ in 0..5 { anchor.observe([first], true, false, 0) }
+  for _ in 0..5 { anchor.observe([first], :heard, 0) }
   expect anchor.noisy_cycles == 4
-  anchor.observe([second], true, false, 0)
+  anchor.observe([second], :heard, 0)
   expect anchor.noisy_cycles == 0
-  anchor.observe([first, second], true, false, 0)
+  anchor.observe([first, second], :heard, 0)
   expect anchor.noisy_cycles == 1
 }
 
