@@ -2,6 +2,7 @@
 // hears, so every time and phase here is on that clock, except inside a Beacon.
 import random
 import ./beacons { Beacon }
+import ./moves { max_move }
 import ./neighbors {
   Neighbor, Neighbors, forget_silent, granted_by_all, is_known_to_all, limit_grants,
   rivals_known_from,
@@ -16,9 +17,6 @@ import ./turns {
   keeps_all_it_can,
 }
 import ./views { Noise, View }
-
-// The farthest that a beacon moves in one cycle.
-const max_move = cycle / 4
 
 // A radio claims nothing for this long after it wakes, so one missed beacon can't hide a neighbor.
 const survey_length = 3 * cycle
@@ -404,11 +402,9 @@ fn Radio.sharing(self, rivals: [Turn]) -> Sharing? {
   shares.by_weight(@id, @weight, @anchor is not none, @config, rivals)
 }
 
-// One nudge from a random phase lands in the middle half of a gap, and most likely of a wide one.
 fn Radio.choose_first_beacon(edit self, now: Int) {
-  guess = @rng.below(cycle)
-  nudge = gaps_around(@id, guess, rivals_known_from(@neighbors))?.nudge() else 0
-  @next_beacon = now + 1 + phase_of(guess + nudge - now - 1)
+  place = moves.first_place(@id, rivals_known_from(@neighbors), edit @rng)
+  @next_beacon = now + 1 + distance(phase_of(now + 1), place)
   @has_place = true
 }
 
@@ -502,7 +498,7 @@ fn Radio.plan_next_turn(edit self, now: Int) {
   if edit @anchor is some(anchor) { anchor.observe(rivals, view.noise, steady.shortfall(view)) }
 
   @stall.observe(view, @neighbors, now)
-  move = @choose_move(view)
+  move = moves.choose(view, @anchor, @stall, edit @rng)
   @next_beacon = now + cycle + move
   beacon = phase_of(@next_beacon)
 
@@ -536,72 +532,6 @@ fn Radio.worst_noise(self) -> Noise {
   if @has_collided { return :collided }
   if not @noise.is_empty() { return :heard }
   if @neighbors.any((_, neighbor) => neighbor.had_noise) { :reported } else { :all_clear }
-}
-
-// The beacon stays inside the confirmed slot, so that moving it can't cause a collision, unless
-// it's ending a stall.
-fn Radio.allowed_moves(self, view: View) -> (Int, Int) {
-  if @stall.escape_step(view) is some(step) { return (-min(step, max_move), min(step, max_move)) }
-  play = view.free_play()
-  (-min(play.before, max_move), min(play.after, max_move))
-}
-
-// How much later than a cycle from now the next beacon should be.
-fn Radio.choose_move(edit self, view: View) -> Int {
-  claim -max_move <= result <= max_move
-
-  // It stays a guard inside its confirmed slot, unless it's alone, has collided or ends a stall.
-  spec guard = view.config.guard
-  claim if view.gaps is not none
-      and view.noise is not :collided
-      and not (@stall.cycles >= 100 and result.abs() <= guard) {
-    (result >= 0 or guard - result <= view.confirmed.before)
-      and (result <= 0 or result + view.config.beacon_length + guard <= view.confirmed.after)
-  }
-
-  claim if @anchor is none and view.noise is :reported | :all_clear and view.gaps is some(around) {
-    wanted = view.sharing?.nudge(view.beacon, view.rivals) else around.nudge()
-    min(wanted, 0) <= result <= max(wanted, 0)
-  }
-
-  claim if @anchor is some(anchor)
-      and not anchor.yields_to(view.noise)
-      and view.gaps is some(around) {
-    min(anchor.step_aside(around), 0) <= result <= max(anchor.step_aside(around), 0)
-  }
-
-  View { beacon, rivals, sharing, .. } = view
-
-  // A radio that hears nobody may be in lockstep with everybody.
-  gaps = view.gaps else return @choose_jump(beacon, rivals)
-
-  (earliest, latest) = @allowed_moves(view)
-  if @anchor is some(anchor) and not anchor.yields_to(view.noise) {
-    return anchor.step_aside(gaps).clamp(earliest, latest)
-  }
-
-  // A cramped slot would hold colliding beacons together. Only they may jump out: if bystanders did
-  // too, a crowd would make new collisions faster than it mended them.
-  spread = 2 * view.config.beacon_length
-  if view.noise is :collided and latest - earliest < 2 * spread {
-    return @choose_jump(beacon, rivals)
-  }
-
-  // Beacons that are on top of each other see the same midpoint, so only chance can part them. Any
-  // noise is a reason to try, since the neighbors who could say so may be colliding too.
-  jitter = if view.noise.is_own() { @rng.between(-spread, spread) } else { 0 }
-  if @anchor is not none { return jitter.clamp(earliest, latest) }
-  weighted = sharing else return (gaps.nudge() + jitter).clamp(earliest, latest)
-
-  // A light radio may have far to go in a small slot. If it moved through all of its room in each
-  // cycle, it would have none left for data until it arrived.
-  (weighted.nudge(beacon, rivals) + jitter).clamp(3 * earliest / 4, 3 * latest / 4)
-}
-
-fn Radio.choose_jump(edit self, beacon: Phase, rivals: [Turn]) -> Int {
-  guess = @rng.between(-max_move, max_move)
-  nudge = gaps_around(@id, phase_of(beacon + guess), rivals)?.nudge() else 0
-  if (guess + nudge).abs() <= max_move { guess + nudge } else { guess }
 }
 
 // Call this as a beacon goes out, with the noise so far in it.
