@@ -36,6 +36,7 @@ pub fn forget_silent(edit neighbors: Neighbors, now: Int, patience: Patience) {
 // One rival may be here several times, from reports of different ages. They all count, since any of
 // them could be the true one.
 pub fn rivals_known_from(neighbors: Neighbors) -> List<Turn> {
+  claim result.is_empty() == neighbors.is_empty()
   claim every _, neighbor in neighbors {
     result.has(neighbor.turn) and every turn in neighbor.overheard { result.has(turn) }
   }
@@ -76,5 +77,14 @@ pub fn granted_by_all(neighbors: Neighbors, slot: Slot, beacon: Phase) -> Slot {
 
 // Time that's left out of a new slot may go to a rival, so having it back takes a new report.
 pub fn limit_grants(edit neighbors: Neighbors, slot: Slot, beacon: Phase) {
+  claim every id, _ in neighbors { (old neighbors).has(id) }
+  claim every id, known in old neighbors {
+    neighbors.get(id) is some(kept)
+      and kept == Neighbor { ..known, granted: kept.granted }
+      and (kept.granted is none) == (known.granted is none)
+      and is_inside(kept.granted else no_slot, known.granted else no_slot)
+      and is_inside(kept.granted else no_slot, slot)
+  }
+
   for _, edit neighbor in neighbors { neighbor.granted = neighbor.granted?.within(slot, beacon) }
 }

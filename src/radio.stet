@@ -1,5 +1,7 @@
-// The rules that each radio follows. A radio knows only its own clock and the beacons that it
-// hears, so every time and phase here is on that clock, except inside a Beacon.
+// One radio: what it does when it hears something, and when it's asked to act. It knows only its
+// own clock and the beacons that it hears, so every time and phase here is on that clock, except
+// inside a Beacon. moves.stet says where its beacon goes, and turns.stet and shares.stet what its
+// share is.
 import random
 import ./beacons { Beacon }
 import ./moves { max_move }
@@ -81,13 +83,16 @@ spec fn may_move(config: Config, own: Slot, neighbor: Neighbor, from: Phase, mov
 
 spec fn Radio.is_calm(self) -> Bool { not @has_collided and @noise.is_empty() }
 
-// Whether two beacons are farther apart than any `room.least_gap`. The numbers are the claims' own,
-// so that a slip in room.stet can't change both. That gap has at most 3750 ticks for data, which
-// 4000 rounds up. The 24 is its most for each ppm beyond 20: 8 ticks for a rival to move in, and 16
-// for two steady beacons to close in for eight cycles.
+// This is more than any `room.least_gap`. The numbers are the claims' own, so that a slip in
+// room.stet can't change both. That gap has at most 3750 ticks for data, which 4000 rounds up. The
+// 24 is its most for each ppm beyond 20: 8 ticks for a rival to move in, and 16 for two steady
+// beacons to close in for eight cycles.
+spec fn ample_gap(config: Config) -> Int {
+  config.beacon_length + 2 * config.guard + 4000 + 24 * max(config.worst_drift - 20, 0)
+}
+
 spec fn are_far_apart(config: Config, a: Phase, b: Phase) -> Bool {
-  room = config.beacon_length + 2 * config.guard + 4000 + 24 * max(config.worst_drift - 20, 0)
-  room <= distance(a, b) <= cycle - room
+  ample_gap(config) <= distance(a, b) <= cycle - ample_gap(config)
 }
 
 spec fn Radio.has_room_at(self, beacon: Phase) -> Bool {
@@ -452,7 +457,7 @@ fn Radio.plan_next_turn(edit self, now: Int) {
 
   // A steady one's moves only away from the nearest rival, and only until the gap between them has
   // room for two guards, three quarters of a group's two leeways and any drift beyond 20 ppm. The
-  // 24 is as in `are_far_apart`.
+  // 24 is as in `ample_gap`.
   claim if @anchor is not none
       and (old self).is_calm()
       and gaps_around(@id, phase_of(now), known_rivals) is some(gaps) {
@@ -493,27 +498,42 @@ fn Radio.plan_next_turn(edit self, now: Int) {
   }
 
   view = @view(now)
-  View { rivals, sharing, .. } = view
-  @roster = sharing?.roster else 0
-  if edit @anchor is some(anchor) { anchor.observe(rivals, view.noise, steady.shortfall(view)) }
+  @note_trouble(view, now)
+  @next_beacon = now + cycle + moves.choose(view, @anchor, @stall, edit @rng)
+  @claim_share(view, now)
+}
+
+fn Radio.note_trouble(edit self, view: View, now: Int) {
+  if edit @anchor is some(anchor) {
+    anchor.observe(view.rivals, view.noise, steady.shortfall(view))
+  }
 
   @stall.observe(view, @neighbors, now)
-  move = moves.choose(view, @anchor, @stall, edit @rng)
-  @next_beacon = now + cycle + move
-  beacon = phase_of(@next_beacon)
+}
 
-  // A radio that's alone has nobody to send to, so it claims nothing.
-  fair = sharing?.fair_slot(beacon, rivals)
-    else gaps_around(@id, beacon, rivals)?.fair_slot(beacon, @config.beacon_length)
-    else no_slot
+// Takes the slot around the next beacon, and the roster that it was shared by.
+fn Radio.claim_share(edit self, view: View, now: Int) {
+  proved require every _, neighbor in @neighbors {
+    view.rivals.has(neighbor.turn) and every turn in neighbor.overheard { view.rivals.has(turn) }
+  }
+
+  beacon = phase_of(@next_beacon)
+  fair = view.fair_slot(beacon)
   wanted = if is_known_to_all(@neighbors) { fair } else { fair.within(@slot, beacon) }
-  @slot = if now < @survey_ends { no_slot } else { give_way(wanted, beacon, rivals) }
-  prove is_clear_of(@slot, rivals)  // And `rivals` has every turn that the radio knows of.
+  @slot = if now < @survey_ends { no_slot } else { give_way(wanted, beacon, view.rivals) }
+  prove is_clear_of(@slot, view.rivals)  // And that has every turn that the radio knows of.
   prove every _, neighbor in @neighbors { respects(@slot, neighbor) }
   limit_grants(edit @neighbors, @slot, beacon)
+  @roster = view.sharing?.roster else 0
 }
 
 fn Radio.view(self, now: Int) -> View {
+  // The gaps end at beacons that the radio knows of.
+  claim (result.gaps is none) == @neighbors.is_empty()
+  claim if @has_room_at(phase_of(now)) and result.gaps is some(gaps) {
+    min(gaps.before, gaps.after) >= ample_gap(@config)
+  }
+
   beacon = phase_of(now)
   rivals = rivals_known_from(@neighbors)
   View {

@@ -23,6 +23,10 @@ pub fn Stall.new() -> Stall { Stall {} }
 // Call this once at each beacon.
 pub fn Stall.observe(edit self, view: View, neighbors: Neighbors, now: Int) {
   claim @cycles <= old @cycles + 1
+  claim if @cycles > 0 {
+    view.gaps is some(gaps)
+      and min(gaps.before, gaps.after) < view.config.beacon_length + 2 * view.config.guard
+  }
 
   if wedged_gap(view) is some(gap) and not may_pass_by_itself(view, neighbors, now) {
     is_same_gap = @cycles > 0 and (gap - @first_gap).abs() <= gap_tolerance

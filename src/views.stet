@@ -2,8 +2,8 @@
 // every reason to move is judged from it.
 import ./settings { Config }
 import ./shares { Sharing }
-import ./slots { Phase, Reach }
-import ./turns { Gaps, RadioId, Turn }
+import ./slots { Phase, Reach, Slot, no_slot }
+import ./turns { Gaps, RadioId, Turn, gaps_around }
 
 // The worst that a radio knows of since its last beacon.
 pub type Noise =
@@ -32,4 +32,12 @@ pub fn View.free_play(self) -> Reach {
     before: max(@confirmed.before - @config.guard, 0),
     after: max(@confirmed.after - @config.guard - @config.beacon_length, 0),
   }
+}
+
+// The radio's share, once its beacon has moved to `next_beacon`. One that's alone has nobody to
+// send to, so it gets nothing.
+pub fn View.fair_slot(self, next_beacon: Phase) -> Slot {
+  @sharing?.fair_slot(next_beacon, @rivals)
+    else gaps_around(@radio, next_beacon, @rivals)?.fair_slot(next_beacon, @config.beacon_length)
+    else no_slot
 }
