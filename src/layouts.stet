@@ -76,15 +76,27 @@ pub fn Layout.gives_weights(self) -> Bool {
   @stations.any(station => station.weight is not none or not station.changes.is_empty())
 }
 
-// The radio itself, its neighbors and theirs.
-pub fn Layout.within_two_hops(self, id: RadioId) -> Set<RadioId> {
-  var reached = Set.of([id])
-  for _ in 0..2 {
-    for (a, b) in @links.keys().filter(((a, b)) => reached.has(a) or reached.has(b)) {
-      reached.extend([a, b])
+// Each radio's neighbors, in the order of their links. A link counts only if `is_present` is true
+// of both its radios.
+pub fn Layout.neighbors_among(self, is_present: fn(Station) -> Bool) -> List<List<RadioId>> {
+  var neighbors = List.filled(@stations.size, List<RadioId>())
+  for (a, b), _ in @links {
+    if is_present(@stations[a]) and is_present(@stations[b]) {
+      neighbors[a].push(b)
+      neighbors[b].push(a)
     }
   }
 
+  neighbors
+}
+
+pub fn Layout.neighbors(self) -> List<List<RadioId>> { @neighbors_among(_ => true) }
+
+// The radio itself, its neighbors and theirs.
+pub fn within_two_hops(neighbors: [List<RadioId>], id: RadioId) -> Set<RadioId> {
+  var reached = Set.of(neighbors[id])
+  reached.add(id)
+  for neighbor in neighbors[id] { reached.extend(neighbors[neighbor]) }
   reached
 }
 

@@ -20,8 +20,10 @@ test "every kind of line" {
   expect layout.misses == [Miss { listener: 3, sender: 2, at: 7_500_000 }]
 }
 
-expect parse("radio a b c d e f g\nchain a b c d e f g").within_two_hops(3)
+expect within_two_hops(parse("radio a b c d e f g\nchain a b c d e f g").neighbors(), 3)
   == Set.of([1, 2, 3, 4, 5])
+
+expect within_two_hops(parse("radio a b").neighbors(), 1) == Set.of([1])
 
 expect parse("radio a b\nlink a b loss=5\nchain b a loss=0").links.values() == [Link { loss: 0.0 }]
 

@@ -107,18 +107,13 @@ pub fn Network.new(take layout: Layout, setup: Setup) -> Network {
     events.push(Event { time: station.wakes, stage: :act, radio: id }, is_earlier)
   }
 
-  var neighbors = List.filled(nodes.size, List<RadioId>())
-  for (a, b), _ in layout.links {
-    neighbors[a].push(b)
-    neighbors[b].push(a)
-  }
-
   var pending_misses = Map<(RadioId, RadioId), List<Time>>()
   for miss in layout.misses.sorted_by(each => -each.at) {
     pending_misses.get_or_insert((miss.listener, miss.sender), []).push(miss.at)
   }
 
-  Network { layout, setup, config, nodes, air: Air.new(neighbors), events, pending_misses, rng }
+  air = Air.new(layout.neighbors())
+  Network { layout, setup, config, nodes, air, events, pending_misses, rng }
 }
 
 pub fn Network.drift_of(self, id: RadioId) -> Int { @nodes[id].clock.drift }

@@ -2,6 +2,7 @@
 import unicode
 import ./air { Transmission }
 import ./dues { dues_at }
+import ./layouts { within_two_hops }
 import ./network { Collision, Cycles, Network, Outcome }
 import ./pictures { Strip }
 import ./slots { cycle }
@@ -61,7 +62,7 @@ fn Report.new(network: Network, style: Style) -> Report {
   stations = network.layout.stations
   last_cycle = network.setup.cycles - 1
   cycles_per_row = style.cycles_per_row else network.setup.cycles.ceil_div(usual_rows)
-  near = style.near.map(id => network.layout.within_two_hops(id))
+  near = style.near.map(id => within_two_hops(network.layout.neighbors(), id))
   drawn = List.filled_by(stations.size, id => RadioId(id)).filter(id => near?.has(id) else true)
   marks = pictures.marks_for(drawn.map(id => stations[id]))
   Report {
