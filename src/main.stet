@@ -8,16 +8,20 @@ import ./report { Style }
 import ./settings { BeaconLength, MaxDrift, Patience }
 import ./slots { Length }
 
+// The rest of the defaults are Setup's. Its clocks are true unless it's told otherwise, but a user
+// expects those of real sensors, whose crystals are off by up to about 20 ppm.
+const defaults = Setup { cycles: 40, max_drift: 20 }
+
 // Simulates radios that spread their turns around a cycle of a million ticks.
 data Options {
   layout: cli.FileOrDash,  // the radios and their links, or - for standard input
-  cycles: Cycles = 40,  // how long to run
-  seed: Int = 1,  // the same seed gives the same run
-  loss: Percent = 0.0,  // the beacons that each link loses, unless the layout says
-  drift: MaxDrift = 20,  // the most that a clock is off by, unless the layout says
-  beacon: BeaconLength = 2000,  // how long a beacon takes
+  cycles: Cycles = defaults.cycles,  // how long to run
+  seed: Int = defaults.seed,  // the same seed gives the same run
+  loss: Percent = defaults.loss,  // the beacons that each link loses, unless the layout says
+  drift: MaxDrift = defaults.max_drift,  // the most that a clock is off by, unless the layout says
+  beacon: BeaconLength = defaults.beacon_length,  // how long a beacon takes
   guard: Length?,  // the silence at each end of a slot, by default enough for the worst drift
-  patience: Patience = 8,  // the silence after which a neighbor is forgotten
+  patience: Patience = defaults.patience,  // the silence after which a neighbor is forgotten
   every_nth: Cycles?,  // draw every Nth cycle, by default enough for about 50 rows
   near: Text?,  // draw only this radio and those within two hops of it
   all_collisions: Bool,  // list every collision, and not just the first ten

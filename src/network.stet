@@ -11,6 +11,8 @@ import ./turns { RadioId }
 
 pub type Cycles = Int where 1 <= it <= max_cycles, "must be from 1 to 1000000000"
 
+// The command takes its defaults from here, apart from the drift. That's 0 so that a run has exact
+// times unless it asks for drift, which many tests rely on.
 pub data Setup {
   cycles: Cycles,
   seed: Int = 1,
