@@ -3,7 +3,7 @@ import random
 import ./layouts { Layout, Link }
 import ./network { Outcome, Setup }
 import ./samples {
-  any_links, any_weight, beacon_times, collisions_since, data_in, outcomes_of, silent_radios,
+  any_links, any_weight, beacon_times, collisions_since, data_in, expect_turns, outcomes_of,
 }
 import ./slots { cycle }
 import ./turns { RadioId }
@@ -15,7 +15,7 @@ test "light sensors beside two heavy radios keep their turns at 1,000 ppm" {
     link g cam s1 s2 s3 s4 s5 s6 s7 s8
     """)
   outcomes = outcomes_of(layout, Setup { cycles: 3000, max_drift: 1000 })
-  expect silent_radios(layout, outcomes, 100, 3000) == []
+  expect_turns(layout, outcomes, 100, 3000)
   expect collisions_since(outcomes, 100) == 0
   expect data_in(outcomes, 1, 2999) > 5 * data_in(outcomes, 2, 2999)
 }
@@ -26,7 +26,7 @@ test "so do 28 in a star with a camera at 500 ppm, and their beacons stay apart"
   layout = layouts.parse("radio g\n{sensors}radio cam weight=100\nlink g cam")
   outcomes = outcomes_of(layout, Setup { cycles: 1500, seed: 8, max_drift: 500 })
   expect collisions_since(outcomes, 100) == 0
-  expect silent_radios(layout, outcomes, 100, 1500) == []
+  expect_turns(layout, outcomes, 100, 1500)
   expect data_in(outcomes, 29, 1499) > 5 * data_in(outcomes, 1, 1499)
 }
 
@@ -61,7 +61,7 @@ fn any_group(edit rng: random.Rng) -> Layout {
 }
 
 fn expect_lasting_turns(layout: Layout, outcomes: [Outcome], cycles: Int) {
-  expect silent_radios(layout, outcomes, 400, cycles) == []
+  expect_turns(layout, outcomes, 400, cycles)
   expect collisions_since(outcomes, 400) == 0
 }
 
@@ -90,7 +90,7 @@ test "a lone steady gateway holds its place against eight sensors of weight 0" {
     """)
   outcomes = outcomes_of(layout, Setup { cycles: 5000 })
   expect holds_place(layout, outcomes, 0, 5)
-  expect silent_radios(layout, outcomes, 20, 5000) == []
+  expect_turns(layout, outcomes, 20, 5000)
   expect data_in(outcomes, 1, 4999) > least_percent * cycle / 100
 }
 
@@ -124,7 +124,7 @@ test "six radios at 1,000 ppm all get a turn, although two steady ones hem in tw
     link a b c d e f
     """)
   outcomes = outcomes_of(layout, Setup { cycles: 5000, seed: 2438 })
-  expect silent_radios(layout, outcomes, 100, 5000) == []
+  expect_turns(layout, outcomes, 100, 5000)
   expect collisions_since(outcomes, 100) == 0
 }
 
@@ -146,7 +146,7 @@ test "two free radios with like clocks get turns, although their beacons start a
     link a b c d e f g h i j
     """)
   outcomes = outcomes_of(layout, Setup { cycles: 1000, seed: each(438, 491) })
-  expect silent_radios(layout, outcomes, 200, 1000) == []
+  expect_turns(layout, outcomes, 200, 1000)
   expect collisions_since(outcomes, 0) == 0
 }
 

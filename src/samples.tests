@@ -28,23 +28,26 @@ pub fn data_in(outcomes: [Outcome], sender: RadioId, number: Int) -> Int {
   })
 }
 
-// The radios with a weight above 0 that send no data in some cycle of these.
-pub fn silent_radios(layout: Layout, outcomes: [Outcome], from: Int, to: Int) -> List<Text> {
+// Each radio with a link and a weight above 0 sends data in every one of these cycles, and each
+// other radio in none of them. The weights are those at the end.
+pub fn expect_turns(layout: Layout, outcomes: [Outcome], from: Int, to: Int) {
   var turns = layout.stations.map(_ => Set<Int>())
   for Outcome { sent, .. } in outcomes {
-    for number in [sent.start / cycle, (sent.end - 1) / cycle] {
+    for number in sent.start / cycle..=(sent.end - 1) / cycle {
       if sent.kind is :data and from <= number < to { turns[sent.sender].add(number) }
     }
   }
 
-  var silent = List<Text>()
+  var wrong = List<Text>()
   for id, station in layout.stations {
-    if station.weight_at(to * cycle) > 0 and turns[id].size < to - from {
-      silent.push(station.name)
+    has_link = layout.links.keys().any(((a, b)) => a == id or b == id)
+    due = if has_link and station.weight_at(to * cycle) > 0 { to - from } else { 0 }
+    if turns[id].size != due {
+      wrong.push("{station.name} had {turns[id].size} turns, not {due}")
     }
   }
 
-  silent
+  expect wrong == []
 }
 
 // Each way in which one beacon of a run could be missed.

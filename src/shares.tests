@@ -1,22 +1,14 @@
 import random
 import ./layouts { Change, Layout, Link, Miss }
 import ./network { Network, Outcome, Setup }
-import ./samples { any_links, any_weight, collisions_since, data_in, every_miss, outcomes_of }
+import ./samples {
+  any_links, any_weight, collisions_since, data_in, every_miss, expect_turns, outcomes_of,
+}
 import ./settings { MaxDrift }
 import ./slots { no_slot }
 
 // The command's default settings.
 fn usual(cycles: Int, seed: Int) -> Setup { Setup { cycles, seed, max_drift: 20 } }
-
-// Every radio with a link and a weight above 0 sends data in each of these cycles, and no other.
-fn expect_turns(layout: Layout, outcomes: [Outcome], from: Int, to: Int) {
-  recent = outcomes.filter(each => each.sent.end > from * cycle)
-  for id, station in layout.stations {
-    has_link = layout.links.keys().any(((a, b)) => a == id or b == id)
-    has_turn = has_link and station.weight_at(to * cycle) > 0
-    for number in from..to { expect (data_in(recent, id, number) > 0) == has_turn }
-  }
-}
 
 test "weights count along a chain, between hidden rivals as between neighbors" {
   layout = layouts.parse("radio a weight=6\nradio b c d e f\nchain a b c d e f")

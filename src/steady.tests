@@ -2,7 +2,7 @@ import random
 import ./layouts { Change, Layout }
 import ./network { Outcome, Setup }
 import ./samples {
-  add_any_weights, any_links, beacon_times, collisions_since, data_in, outcomes_of,
+  add_any_weights, any_links, beacon_times, collisions_since, data_in, expect_turns, outcomes_of,
 }
 import ./slots { cycle, no_slot }
 import ./turns { Weight }
@@ -136,9 +136,10 @@ test "steady beacons that overlap part, even from an exact tie, and a steady bys
   setup = Setup { cycles: 70, seed: each(0..5) }
   links = each("link a b", "chain a c b", "link a b c")
   places = [0, each(0, 1, 1999), 300_000, 600_000]
-  outcomes = outcomes_of(with_places(links, places, setup), setup)
+  layout = with_places(links, places, setup)
+  outcomes = outcomes_of(layout, setup)
   expect collisions_since(outcomes, 27) > 0 and collisions_since(outcomes, 60) == 0
-  for id in 0..12 { expect data_in(outcomes, id, 69) > 0 }
+  expect_turns(layout, outcomes, 69, 70)
   expect moves_since(outcomes, 2, 22).is_empty()
 }
 
@@ -158,21 +159,10 @@ test "they part even if lost reports often leave three calm cycles in a row" {
 
 test "two steady pairs part although each drowns out the reports that the other needs" {
   setup = Setup { cycles: 120, seed: each(0..10) }
-  outcomes = outcomes_of(with_places("chain a c b d a", [0, 500, 300_000, 300_500], setup), setup)
+  layout = with_places("chain a c b d a", [0, 500, 300_000, 300_500], setup)
+  outcomes = outcomes_of(layout, setup)
   expect collisions_since(outcomes, 40) > 0 and collisions_since(outcomes, 100) == 0
-  for id in 0..12 { expect data_in(outcomes, id, 119) > 0 }
-}
-
-fn expect_data(outcomes: [Outcome], radios: Int, from: Int, to: Int) {
-  data = outcomes.map(each => each.sent).filter(sent => sent.kind is :data)
-  var turns = Set<(Int, Int)>()
-  for sent in data {
-    for time in [sent.start, sent.end - 1] { turns.add((sent.sender, time / cycle)) }
-  }
-
-  for id in 0..radios {
-    for number in from..to { expect turns.has((id, number)) }
-  }
+  expect_turns(layout, outcomes, 119, 120)
 }
 
 test "steady beacons that leave a third between them no room step aside, and no farther" {
@@ -180,7 +170,7 @@ test "steady beacons that leave a third between them no room step aside, and no 
   layout = with_places("link a b c", [0, 2100, 4200, 500_000], setup)
   outcomes = outcomes_of(layout, setup)
   expect collisions_since(outcomes, 27) == 0
-  expect_data(outcomes, 12, 40, 80)
+  expect_turns(layout, outcomes, 40, 80)
   expect moves_since(outcomes, 0, 22) == [-1450] and moves_since(outcomes, 2, 22) == [1450]
 }
 
@@ -194,7 +184,7 @@ test "steady radios that drift together never collide, or squeeze out a radio be
     """)
   outcomes = outcomes_of(layout, Setup { cycles: 12_000, seed: each(0..3), max_drift: 100 })
   expect collisions_since(outcomes, 20) == 0
-  expect_data(outcomes, 5, 20, 12_000)
+  expect_turns(layout, outcomes, 20, 12_000)
 }
 
 // Radio 0 is steady, and its clock is as far from all the others as the default allows. At cycle 20
@@ -216,9 +206,10 @@ fn with_light_row(size: Int, row: Int, weight: Weight) -> Layout {
 
 test "one steady radio doesn't run over a long row of light ones" {
   set_time_limit(120s)
-  outcomes = outcomes_of(with_light_row(30, 14, 1), Setup { cycles: 2500 })
+  layout = with_light_row(30, 14, 1)
+  outcomes = outcomes_of(layout, Setup { cycles: 2500 })
   expect collisions_since(outcomes, 20) == 0
-  expect_data(outcomes, 30, 40, 2500)
+  expect_turns(layout, outcomes, 40, 2500)
 }
 
 test "in a group of ten, it holds its place against such a row" {
@@ -233,12 +224,7 @@ test "with any weights and any radios steady, collisions stop and everyone has a
   add_any_weights(edit layout, edit rng, 40)
   share = rng.float()
   for edit station in layout.stations { station.is_steady = rng.chance(share) }
-  outcomes =
-    outcomes_of(layout, Setup { cycles: 130, seed }).filter(each => each.sent.end > 100 * cycle)
+  outcomes = outcomes_of(layout, Setup { cycles: 130, seed })
   expect collisions_since(outcomes, 100) == 0
-  for id, station in layout.stations {
-    has_link = layout.links.keys().any(((a, b)) => a == id or b == id)
-    has_turn = has_link and station.weight_at(100 * cycle) > 0
-    for number in 120..130 { expect (data_in(outcomes, id, number) > 0) == has_turn }
-  }
+  expect_turns(layout, outcomes, 120, 130)
 }
