@@ -3,10 +3,10 @@ import random
 import ./layouts { Layout, Link }
 import ./network { Outcome, Setup }
 import ./samples {
-  any_links, any_weight, beacon_times, collisions_since, data_in, expect_turns, outcomes_of,
+  any_links, any_weight, beacon_times, collisions_since, data_in, expect_turns, moves_since,
+  outcomes_of,
 }
 import ./slots { cycle }
-import ./turns { RadioId }
 
 test "light sensors beside two heavy radios keep their turns at 1,000 ppm" {
   layout = layouts.parse("""
@@ -71,15 +71,6 @@ test "in any group of free radios, each comes to send data in every cycle" (seed
   expect_lasting_turns(layout, outcomes_of(layout, Setup { cycles: 1000, seed }), 1000)
 }
 
-// Whether the radio's beacons are a cycle apart by its own clock, from a cycle on. Each gap is
-// rounded to a tick by itself, since a fast clock can skip the reading at which a beacon is due.
-fn holds_place(layout: Layout, outcomes: [Outcome], id: RadioId, from: Int) -> Bool {
-  rate = cycle + (layout.stations[id].drift else panic("the layout gives its drift"))
-  times = beacon_times(outcomes, id).filter(time => time >= from * cycle)
-  errors = List.filled_by(times.size - 1, at => (times[at + 1] - times[at]) * rate - cycle * cycle)
-  errors.all(error => error.abs() < max(rate, cycle))
-}
-
 test "a lone steady gateway holds its place against eight sensors of weight 0" {
   (drift, least_percent) = each((50, 90), (200, 75))
   layout = layouts.parse("""
@@ -89,7 +80,7 @@ test "a lone steady gateway holds its place against eight sensors of weight 0" {
     link g cam s1 s2 s3 s4 s5 s6 s7 s8
     """)
   outcomes = outcomes_of(layout, Setup { cycles: 5000 })
-  expect holds_place(layout, outcomes, 0, 5)
+  expect moves_since(outcomes, 0, 5, drift) == []
   expect_turns(layout, outcomes, 20, 5000)
   expect data_in(outcomes, 1, 4999) > least_percent * cycle / 100
 }
@@ -101,15 +92,15 @@ test "in any group, a lone steady radio comes to hold its place, and costs nobod
   var layout = any_group(edit rng)
   id = rng.below(layout.stations.size)
   layout.stations[id].is_steady = true
+  drift = layout.stations[id].drift else panic("the layout gives its drift")
   if rng.chance(0.5) {
-    opposite = -(layout.stations[id].drift else panic("the layout gives its drift"))
     for edit station in layout.stations {
-      if not station.is_steady { station.drift = opposite }
+      if not station.is_steady { station.drift = -drift }
     }
   }
 
   outcomes = outcomes_of(layout, Setup { cycles: 1000, seed })
-  expect holds_place(layout, outcomes, id, 400)
+  expect moves_since(outcomes, id, 400, drift) == []
   expect_lasting_turns(layout, outcomes, 1000)
 }
 

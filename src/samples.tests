@@ -21,6 +21,22 @@ pub fn beacon_times(outcomes: [Outcome], id: RadioId) -> List<Int> {
     .map(each => Int(each.sent.start))
 }
 
+// Each move of a radio's beacon from a cycle on, by its own clock, which has the given drift. So a
+// radio holds its place if there are none. A drifting clock rounds each gap to a true tick, and a
+// fast one can skip the reading at which a beacon is due, so less than a tick isn't a move.
+pub fn moves_since(
+  outcomes: [Outcome],
+  id: RadioId,
+  first_cycle: Int,
+  drift: Int = 0,
+) -> List<Int> {
+  rate = cycle + drift
+  times = beacon_times(outcomes, id).filter(time => time >= first_cycle * cycle)
+  millionths =
+    List.filled_by(times.size - 1, at => (times[at + 1] - times[at]) * rate - cycle * cycle)
+  millionths.filter(move => move.abs() >= max(rate, cycle)).map(move => move / cycle)
+}
+
 // The ticks of data that a radio sent in one cycle.
 pub fn data_in(outcomes: [Outcome], sender: RadioId, number: Int) -> Int {
   outcomes.filter(each => each.sent.sender == sender and each.sent.kind is :data).sum(each => {

@@ -2,16 +2,11 @@ import random
 import ./layouts { Change, Layout }
 import ./network { Outcome, Setup }
 import ./samples {
-  add_any_weights, any_links, beacon_times, collisions_since, data_in, expect_turns, outcomes_of,
+  add_any_weights, any_links, beacon_times, collisions_since, data_in, expect_turns, moves_since,
+  outcomes_of,
 }
 import ./slots { cycle, no_slot }
 import ./turns { Weight }
-
-// Each move of a radio's beacon from a cycle on, in true time.
-fn moves_since(outcomes: [Outcome], id: RadioId, first_cycle: Int) -> List<Int> {
-  times = beacon_times(outcomes, id).filter(time => time >= first_cycle * cycle)
-  List.filled_by(times.size - 1, at => times[at + 1] - times[at] - cycle).filter(move => move != 0)
-}
 
 test "a gateway doesn't move by a tick for a sensor that joins, changes weight and leaves" {
   layout = layouts.parse("""
@@ -23,7 +18,7 @@ test "a gateway doesn't move by a tick for a sensor that joins, changes weight a
     """)
   for seed in 0..20 {
     outcomes = outcomes_of(layout, Setup { cycles: 90, seed, max_drift: 20 })
-    expect moves_since(outcomes, 0, 6).is_empty()
+    expect moves_since(outcomes, 0, 6) == []
     expect collisions_since(outcomes, 32) == 0 and data_in(outcomes, 2, 35) > 0
   }
 }
@@ -37,7 +32,7 @@ test "nor for a long stream of newcomers that spoil its data" {
 
   outcomes = outcomes_of(layouts.parse(text), Setup { cycles: 180, max_drift: 20 })
   expect collisions_since(outcomes, 20) > 8
-  expect moves_since(outcomes, 0, 6).is_empty()
+  expect moves_since(outcomes, 0, 6) == []
 }
 
 test "a gateway doesn't move for newcomers that speak at once, too often to leave it any calm" {
@@ -140,7 +135,7 @@ test "steady beacons that overlap part, even from an exact tie, and a steady bys
   outcomes = outcomes_of(layout, setup)
   expect collisions_since(outcomes, 27) > 0 and collisions_since(outcomes, 60) == 0
   expect_turns(layout, outcomes, 69, 70)
-  expect moves_since(outcomes, 2, 22).is_empty()
+  expect moves_since(outcomes, 2, 22) == []
 }
 
 test "they part even if many reports of the noise are lost" {
@@ -215,7 +210,7 @@ test "one steady radio doesn't run over a long row of light ones" {
 test "in a group of ten, it holds its place against such a row" {
   outcomes = outcomes_of(with_light_row(10, 8, each(0, 1)), Setup { cycles: 2500 })
   expect collisions_since(outcomes, 20) == 0
-  expect moves_since(outcomes, 0, 20).all(move => move == -20 or move == -19)  // its drift alone
+  expect moves_since(outcomes, 0, 20, drift: 20) == []
 }
 
 test "with any weights and any radios steady, collisions stop and everyone has a turn" (seed: u32) {
