@@ -149,35 +149,34 @@ test is_noticed {
   :data, 10_000, 12_001   => true
 }
 
-type Small = Int where 0 <= it < 8
-
-// Eight radios with any links at all. Each entry of `arrivals` sets when the next one wakes.
-fn any_layout(links: [(Small, Small)], arrivals: [(Small, Bool)]) -> Text {
-  var text = ""
-  for id in 0..8 {
-    (wait, is_eager) = arrivals.get(id) else (0, true)
-    text.add("radio r{id} wakes={wait * 3} start={if is_eager { "eager" } else { "listening" }}\n")
+// Eight radios with any links at all, in any order. Some wake at a multiple of three cycles, and
+// the rest start in lockstep.
+fn any_arrivals(edit rng: random.Rng) -> Layout {
+  var layout = any_links(edit rng, 8)
+  arrivals = rng.between(0, 8)
+  for id, edit station in layout.stations {
+    if id < arrivals { station.wakes = 3 * rng.below(8) * cycle } else { station.is_eager = true }
   }
 
-  for (a, b) in links {
-    if a != b { text.add("link r{a} r{b}\n") }
-  }
-
-  text
+  // The first pair is the one that's always linked, so that may go too.
+  var pairs = copy layout.links.keys()[rng.below(2)..]
+  rng.shuffle(edit pairs)
+  layout.links = Map.of(pairs, ends => (ends, Link {}))
+  layout
 }
 
 test "any layout settles, and then has no collisions despite drift and losses" (
-  links: List<(Small, Small)>,
-  arrivals: List<(Small, Bool)>,
   seed: u32,
   is_lossy: Bool,
   max_drift: u8,
 ) {
+  var rng = random.new(seed)
+  layout = any_arrivals(edit rng)
   setup = Setup { cycles: 80, seed, max_drift, loss: if is_lossy { 15.0 } else { 0.0 } }
-  outcomes = run(any_layout(links, arrivals), setup)
+  outcomes = outcomes_of(layout, setup)
   expect collisions_since(outcomes, 60) == 0
-  for (a, b) in links {
-    if a != b { expect data_in(outcomes, a, 79) > cycle / 50 }
+  for (a, b) in layout.links.keys() {
+    expect data_in(outcomes, a, 79) > cycle / 50 and data_in(outcomes, b, 79) > cycle / 50
   }
 }
 
@@ -426,15 +425,14 @@ test "hidden rivals never collide over freed time, even when most beacons are lo
   expect outcomes.count(each => each.sent.kind is :data and each.sent.start > 100 * cycle) > 700
 }
 
-test "the collisions are those that a search of the whole run finds" (
-  links: List<(Small, Small)>,
-  arrivals: List<(Small, Bool)>,
-  seed: u32,
-) {
+test "the collisions are those that a search of the whole run finds" (seed: u32) {
+  var rng = random.new(seed)
+  layout = any_arrivals(edit rng)
+
   // With no guard, drift makes slots overlap by just a few ticks.
-  outcomes = run(any_layout(links, arrivals), Setup { cycles: 25, seed, max_drift: 5, guard: 0 })
+  outcomes = outcomes_of(layout, Setup { cycles: 25, seed, max_drift: 5, guard: 0 })
   var in_range = [[false; 8]; 8]
-  for (a, b) in links {
+  for (a, b) in layout.links.keys() {
     in_range[a][b] = true
     in_range[b][a] = true
   }
@@ -448,7 +446,7 @@ test "the collisions are those that a search of the whole run finds" (
     victims = [0, 1, 2, 3, 4, 5, 6, 7].filter(
       id => id != sent.sender
         and in_range[id][sent.sender]
-        and (arrivals.get(id)?.0 else 0) * 3 * cycle <= sent.start
+        and layout.stations[id].wakes <= sent.start
         and others.any(other => other.sender == id or in_range[id][other.sender])
     )
     expect if collision is some(found) { victims.has(found.listener) } else { victims.is_empty() }
