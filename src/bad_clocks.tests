@@ -20,7 +20,7 @@ test "light sensors beside two heavy radios keep their turns at 1,000 ppm" {
   expect data_in(outcomes, 1, 2999) > 5 * data_in(outcomes, 2, 2999)
 }
 
-test "so do 28 in a star with a camera at 500 ppm, and their beacons stay apart" {
+test "28 light sensors in a star with a camera keep their turns at 500 ppm, and never collide" {
   set_time_limit(120s)
   sensors = List.filled_by(28, id => "radio s{id}\nlink g s{id}\n").join("")
   layout = layouts.parse("radio g\n{sensors}radio cam weight=100\nlink g cam")
@@ -30,7 +30,7 @@ test "so do 28 in a star with a camera at 500 ppm, and their beacons stay apart"
   expect data_in(outcomes, 29, 1499) > 5 * data_in(outcomes, 1, 1499)
 }
 
-test "light radios outside a group get room to follow bad clocks too" {
+test "light radios outside a group get room to follow bad clocks" {
   layout = layouts.parse("radio cam weight=100\nradio a b c d e\nchain a b cam c d e")
   outcomes = outcomes_of(layout, Setup { cycles: 600, seed: each(0..5), max_drift: 500 })
   expect collisions_since(outcomes, 100) == 0

@@ -24,7 +24,7 @@ test "radios that start in lockstep spread out to equal shares" {
   for id in 0..5 { expect has_share(outcomes, id, 59, 5) }
 }
 
-test "a crowd in lockstep settles too" {
+test "a crowd of 50 in lockstep settles" {
   names = List.filled_by(50, id => "r{id}").join(" ")
   outcomes = run("radio {names} start=eager\nlink {names}", Setup { cycles: 30 })
   expect collisions_since(outcomes, 20) == 0
@@ -372,7 +372,7 @@ test "whichever beacon is missed, nobody claims time that a neighbor may use" (s
   }
 }
 
-test "nor does a weight let anyone claim it" (seed: u32) {
+test "with any weights and one missed beacon, nobody claims a neighbor's time" (seed: u32) {
   var rng = random.new(seed)
   var layout = any_staggered_layout(edit rng, 3)
   add_any_weights(edit layout, edit rng, 14)
@@ -486,7 +486,7 @@ test "a run is the same as a plain simulator's, as radios come, go and miss beac
   expect outcomes_of(layout, setup) == plain_outcomes_of(layout, setup)
 }
 
-test "so is a run with weights that change" (seed: u32) {
+test "a run with weights that change is the same as a plain simulator's" (seed: u32) {
   var rng = random.new(seed)
   var layout = any_busy_layout(edit rng, 16)
   add_any_weights(edit layout, edit rng, 16)
@@ -494,7 +494,7 @@ test "so is a run with weights that change" (seed: u32) {
   expect outcomes_of(layout, setup) == plain_outcomes_of(layout, setup)
 }
 
-test "so is a run with steady radios" (seed: u32) {
+test "a run with steady radios is the same as a plain simulator's" (seed: u32) {
   var rng = random.new(seed)
   var layout = any_busy_layout(edit rng, 30)
   for edit station in layout.stations { station.is_steady = rng.chance(0.6) }
@@ -502,7 +502,7 @@ test "so is a run with steady radios" (seed: u32) {
   expect outcomes_of(layout, setup) == plain_outcomes_of(layout, setup)
 }
 
-test "so is a run in which a radio leaves, or a miss is due, at the very edge of a beacon" {
+test "a run is the same as a plain simulator's if a departure or a miss is at a beacon's edge" {
   var layout = layouts.parse("radio a c start=eager\nradio b\nchain a b c")
   setup = Setup { cycles: 12, guard: 4 }
   beacons = outcomes_of(layout, setup)

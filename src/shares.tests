@@ -89,9 +89,10 @@ test "weights that swing to their extremes cause no collision, whichever beacon 
   }
 }
 
-// The ticket's shares, in the last ten cycles, for radios with these weights that are all within
-// two hops. Each is allowed a fifth of a point, and a tenth for each radio of weight 0. Around a
-// steady radio they settle more slowly, so they get the whole point that the ticket allows.
+// Radios with these weights, all within two hops, share by weight what their beacons and guards
+// leave, in each of the last ten cycles. Each is allowed a fifth of a point, and a tenth for each
+// radio of weight 0. Around a steady radio they settle more slowly, so they're allowed a whole
+// point.
 fn expect_shares(layout: Layout, setup: Setup, weights: [Int]) {
   left = cycle - weights.size * (2000 + 2 * Network.new(layout, setup).config.guard)
   tenths = if layout.stations.any(station => station.is_steady) { 10 } else { 2 }

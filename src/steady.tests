@@ -23,7 +23,7 @@ test "a gateway doesn't move by a tick for a sensor that joins, changes weight a
   }
 }
 
-test "nor for a long stream of newcomers that spoil its data" {
+test "a gateway doesn't move for a long stream of newcomers that spoil its data" {
   (interval, host) = (each(1, 2, 3, 5), each("gateway", "a"))
   var text = "radio gateway place=steady drift=0 weight=100\nradio a\nlink gateway a\n"
   for id in 0..28 {
@@ -47,7 +47,9 @@ test "a gateway doesn't move for newcomers that speak at once, too often to leav
   expect moves_since(outcomes, 0, 6) == []
 }
 
-test "nor for any number of brief visitors, five or more cycles apart" (seed: u32) {
+test "a gateway doesn't move for any number of brief visitors, five or more cycles apart" (
+  seed: u32,
+) {
   var rng = random.new(seed), wakes = 20
   var text = "radio g place=steady drift=0\nradio a\nlink g a\n"
   longest_interval = [5, 6, 20][rng.below(3)]
@@ -138,14 +140,14 @@ test "steady beacons that overlap part, even from an exact tie, and a steady bys
   expect moves_since(outcomes, 2, 22) == []
 }
 
-test "they part even if many reports of the noise are lost" {
+test "steady beacons that overlap part even if many reports of the noise are lost" {
   setup = Setup { cycles: 120, seed: each(0..10), patience: 20 }
   layout = with_places("chain a c b loss=50", [0, 1000, 300_000, 600_000], setup)
   outcomes = outcomes_of(layout, setup)
   expect collisions_since(outcomes, 27) > 0 and collisions_since(outcomes, 100) == 0
 }
 
-test "they part even if lost reports often leave three calm cycles in a row" {
+test "steady beacons that overlap part even if lost reports often leave three calm cycles" {
   setup = Setup { cycles: 450, seed: each(0..10), patience: 100 }
   layout = with_places("chain a c b loss=80", [0, 1000, 300_000, 600_000], setup)
   outcomes = outcomes_of(layout, setup)
@@ -207,7 +209,7 @@ test "one steady radio doesn't run over a long row of light ones" {
   expect_turns(layout, outcomes, 40, 2500)
 }
 
-test "in a group of ten, it holds its place against such a row" {
+test "in a group of ten, one steady radio holds its place against a row of eight light ones" {
   outcomes = outcomes_of(with_light_row(10, 8, each(0, 1)), Setup { cycles: 2500 })
   expect collisions_since(outcomes, 20) == 0
   expect moves_since(outcomes, 0, 20, drift: 20) == []
