@@ -23,6 +23,13 @@ pub fn Stall.new() -> Stall { Stall {} }
 // Call this once at each beacon.
 pub fn Stall.observe(edit self, view: View, neighbors: Neighbors, now: Int) {
   claim @cycles <= old @cycles + 1
+
+  // A stalled beacon has no confirmed time to move in, and no time for data beside it.
+  claim if @cycles > 0 {
+    max(view.confirmed.before, view.confirmed.after - view.config.beacon_length)
+      <= view.config.guard
+  }
+
   claim if @cycles > 0 {
     view.gaps is some(gaps)
       and min(gaps.before, gaps.after) < view.config.beacon_length + 2 * view.config.guard
